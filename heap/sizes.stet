@@ -1,0 +1,63 @@
+// The heap's geometry: how large a block is, and the sizes of slot that one can be cut into.
+
+pub const block_size = 4096
+
+// Every slot starts at a multiple of this, so a side bitmap needs one bit for each granule.
+pub const granule_size = 8
+
+// A block's part of a side bitmap is this many words.
+pub const words_per_block = block_size / granule_size / 64
+
+// An address is 32 bits, which limits a heap to 4 GiB.
+pub const max_heap_size = 1 << 32
+pub const max_block_count = max_heap_size / block_size
+
+pub const class_count = 26
+pub const max_slot_size = 2048
+
+pub type SizeClass = u8 where it < class_count
+pub type SmallSize = Int where 1 <= it <= max_slot_size
+
+// From 288 up, each size is the largest that fits a block some number of times.
+const slot_sizes: [u16; class_count] = [
+  16, 24, 32, 40, 48, 56, 64, 80, 96, 112, 128, 160, 192, 224, 256, 288, 336, 408, 448, 512, 584,
+  680, 816, 1024, 1360, 2048,
+]
+
+const class_by_granules: List<SizeClass> = List.filled_by(max_slot_size / granule_size + 1, n => {
+  SizeClass(slot_sizes.count(size => size < n * granule_size))
+})
+
+const start_masks: List<u64> = build_start_masks()
+
+pub fn slot_size(class: SizeClass) -> Int { slot_sizes[class] }
+
+pub fn slots_per_block(class: SizeClass) -> Int { block_size / slot_size(class) }
+
+// Returns the bytes at the end of a block that are too few for another slot.
+pub fn tail_size(class: SizeClass) -> Int { block_size % slot_size(class) }
+
+// Returns the class with the smallest slot that holds `size` bytes.
+pub fn class_for(size: SmallSize) -> SizeClass {
+  claim slot_size(result) >= size
+  claim result == 0 or slot_size(result - 1) < size
+
+  class_by_granules[(size + granule_size - 1) / granule_size]
+}
+
+// Returns the bits at which slots start, in one word of a side bitmap.
+pub fn slot_starts(class: SizeClass, word: Size) -> u64 {
+  start_masks[Int(class) * words_per_block + word % words_per_block]
+}
+
+fn build_start_masks() -> List<u64> {
+  var masks = List.filled(class_count * words_per_block, u64(0))
+  for class, size in slot_sizes {
+    for slot in 0..block_size / size {
+      granule = slot * size / granule_size
+      masks[class * words_per_block + granule / 64] |= u64(1) << (granule % 64)
+    }
+  }
+
+  masks
+}
