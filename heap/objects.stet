@@ -1,0 +1,70 @@
+// How an object is stored: a header, then all of its references, and then all of its bytes.
+//
+// The header is the number of the object's layout and then its length, in 32 bits each. A reference
+// is stored as its target's address plus one, so that memory full of zeros refers to nothing.
+
+import ./sizes { max_heap_size }
+
+pub const header_size = 8
+pub const reference_size = 4
+
+pub type Count = Int where 0 <= it <= max_heap_size
+
+// Describes a kind of object. Each has a fixed number of references and of bytes, and may have more
+// of either for each of its items, as a vector or a string does. The collector follows the
+// references, and never looks at the bytes.
+pub data Shape {
+  references: Count = 0,
+  bytes: Count = 0,
+  references_per_item: Count = 0,
+  bytes_per_item: Count = 0,
+}
+
+pub fn Shape.has_items(self) -> Bool { @references_per_item > 0 or @bytes_per_item > 0 }
+
+// Returns the size of an object with its header, or none if no heap could hold it.
+pub fn object_size(shape: Shape, length: Size) -> Count? {
+  fixed_size = header_size + shape.references * reference_size + shape.bytes
+  item_size = shape.references_per_item * reference_size + shape.bytes_per_item
+  Count.of(i128(length) * item_size + fixed_size)
+}
+
+pub data Header { layout: u32, length: u32 }
+
+pub fn read_header(memory: [u8], address: u32) -> Header {
+  word = memory.load_le64(address)
+  Header { layout: u32.wrap(word), length: u32(word >> 32) }
+}
+
+pub fn write_header(edit memory: [u8], address: u32, header: Header) {
+  memory.store_le64(address, (u64(header.length) << 32) | header.layout)
+}
+
+// Says where an object's fields are. Its references are at start..middle, and its bytes at
+// middle..end.
+pub data Fields { start: Int, middle: Int, end: Int }
+
+pub inline fn fields_of(memory: [u8], shapes: [Shape], address: u32) -> Fields {
+  header = read_header(memory, address)
+  shape = shapes[header.layout]
+  start = Int(address) + header_size
+  middle = start + (shape.references + shape.references_per_item * header.length) * reference_size
+  Fields { start, middle, end: middle + shape.bytes + shape.bytes_per_item * header.length }
+}
+
+pub fn Fields.reference_count(self) -> Int { (@middle - @start) / reference_size }
+
+// Returns the position of a reference. Any other index would reach into another object.
+pub fn Fields.reference_at(self, index: Int) -> Int {
+  if not 0 <= index < @reference_count() { panic("the object has no reference at this index") }
+  @start + index * reference_size
+}
+
+pub fn read_reference(memory: [u8], at: Int) -> u32? {
+  stored = memory.load_le32(at)
+  if stored == 0 { none } else { stored - 1 }
+}
+
+pub fn write_reference(edit memory: [u8], at: Int, target: u32?) {
+  memory.store_le32(at, if target is some(address) { address + 1 } else { 0 })
+}
