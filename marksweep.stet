@@ -4,6 +4,7 @@
 pub module
 
 import ./heap/objects { Header, header_size }
+import ./heap/roots { Roots }
 import ./heap/sizes
 import ./heap/space { Space }
 
@@ -28,6 +29,10 @@ pub type Ref { pub readonly address: u32 }
 
 Ref is Equal
 
+// A reference that the program holds directly. Whatever it reaches stays in the heap until it's
+// passed to `remove_root`. It can't be copied, so it can't be used after that.
+pub unique type Root { index: u32 }
+
 // There's no room for the object.
 pub data OutOfMemory {}
 
@@ -37,7 +42,7 @@ OutOfMemory is Shown {
 
 pub data Stats { size: Size, bytes: Usage, empty_blocks: Size }
 
-pub type Heap { space: Space, shapes: List<Shape> = [] }
+pub type Heap { space: Space, shapes: List<Shape> = [], roots: Roots = Roots.new() }
 
 pub fn Heap.new(options: Options = Options {}) -> Heap {
   var heap = Heap { space: Space.new() }
@@ -57,7 +62,9 @@ pub fn Heap.allocate(edit self, layout: Layout, references: [Ref?] = [], length:
     fails OutOfMemory {
   shape = @shapes[layout.number]
   if length > 0 and not shape.has_items() { panic("this layout has no items, so it has no length") }
-  if not references.all(target => @can_refer_to(target)) { panic(dangling) }
+  for target in references {
+    if target is some(object) { @check(object) }
+  }
 
   size = objects.object_size(shape, length) else fail OutOfMemory {}
   if references.size > shape.references + shape.references_per_item * length {
@@ -93,9 +100,8 @@ pub fn Heap.get(self, object: Ref, index: Int) -> Ref? {
 }
 
 pub fn Heap.set(edit self, object: Ref, index: Int, target: Ref?) {
-  if not @can_refer_to(target) { panic(dangling) }
   at = @fields(object).reference_at(index)
-  objects.write_reference(edit @space.memory, at, target?.address)
+  objects.write_reference(edit @space.memory, at, @address_of(target))
 }
 
 // Returns an object's bytes, which can be changed in place. The fixed ones come first.
@@ -104,22 +110,42 @@ pub fn Heap.bytes(self, object: Ref) -> edit [u8] {
   @space.memory[fields.middle..fields.end]
 }
 
+pub fn Heap.add_root(edit self, target: Ref?) -> Root {
+  Root { index: @roots.add(@address_of(target)) }
+}
+
+pub fn Heap.get_root(self, root: Root) -> Ref? { Ref { address: try @roots.get(root.index) } }
+
+pub fn Heap.set_root(edit self, root: Root, target: Ref?) {
+  @roots.set(root.index, @address_of(target))
+}
+
+pub fn Heap.remove_root(edit self, take root: Root) { @roots.remove(root.index) }
+
 pub fn Heap.stats(self) -> Stats {
   Stats { size: @space.memory.size, bytes: @space.usage, empty_blocks: @space.empty_blocks }
 }
 
-const dangling = "this Ref's object has been collected, or is in another heap"
+// Every Ref from the program passes through here. If a dangling one were stored or written through,
+// it could damage whatever has taken its object's memory.
+fn Heap.check(self, object: Ref) {
+  if not @has(object) {
+    panic("this Ref's object has been collected, or is in another heap")
+  }
+}
 
-fn Heap.can_refer_to(self, target: Ref?) -> Bool {
-  if target is some(object) { @has(object) } else { true }
+fn Heap.address_of(self, target: Ref?) -> u32? {
+  object = try target
+  @check(object)
+  object.address
 }
 
 fn Heap.header(self, object: Ref) -> Header {
-  if not @has(object) { panic(dangling) }
+  @check(object)
   objects.read_header(@space.memory, object.address)
 }
 
 inline fn Heap.fields(self, object: Ref) -> objects.Fields {
-  if not @has(object) { panic(dangling) }
+  @check(object)
   objects.fields_of(@space.memory, @shapes, object.address)
 }

@@ -45,3 +45,16 @@ test "a length that no heap could hold is refused" {
   expect heap.allocate(layout, length: each(1 << 32, 1 << 56)) fails OutOfMemory {}
   expect heap.stats() == before
 }
+
+test "a root holds a reference until it's changed" {
+  var heap = Heap.new()
+  cell = heap.declare(Shape {})
+  object = heap.allocate(cell)
+  first = heap.add_root(object)
+  second = heap.add_root(none)
+  expect heap.get_root(first) == object and heap.get_root(second) is none
+
+  heap.set_root(second, object)
+  heap.remove_root(first)
+  expect heap.get_root(heap.add_root(none)) is none and heap.get_root(second) == object
+}
