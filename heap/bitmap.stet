@@ -20,12 +20,22 @@ pub fn Bitmap.has(self, address: u32) -> Bool {
 
 pub fn Bitmap.add(edit self, address: u32) { @words[address / word_span] |= bit_of(address) }
 
+pub fn Bitmap.remove(edit self, address: u32) { @words[address / word_span] &= ~bit_of(address) }
+
 pub fn Bitmap.clear(edit self) { @words.fill(0) }
 
 pub fn Bitmap.word(self, index: Size) -> u64 { @words[index] }
 
 pub fn Bitmap.count_in_block(self, block: Size) -> Int {
   @words.chunk(block, words_per_block).sum(word => word.count_ones())
+}
+
+pub fn Bitmap.first_in_block(self, block: Size) -> u32? {
+  for word in block * words_per_block..(block + 1) * words_per_block {
+    if @words[word] != 0 { return lowest_address(word, @words[word]) }
+  }
+
+  none
 }
 
 // Returns the address that the lowest of these bits stands for, in the word with this index.

@@ -52,6 +52,8 @@ pub inline fn fields_of(memory: [u8], shapes: [Shape], address: u32) -> Fields {
   Fields { start, middle, end: middle + shape.bytes + shape.bytes_per_item * header.length }
 }
 
+pub fn Fields.size(self) -> Int { @end - @start }
+
 pub fn Fields.reference_count(self) -> Int { (@middle - @start) / reference_size }
 
 // Returns the position of a reference. Any other index would reach into another object.

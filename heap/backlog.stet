@@ -1,0 +1,37 @@
+// Where objects wait when the mark stack is full.
+//
+// It has a bit for every address, so it can't overflow in turn. It also lists the blocks that have
+// any bit set, so finding the next object never means searching the heap.
+
+import ./bitmap { Bitmap }
+import ./sizes { block_size }
+
+// blocks[..block_count] are the blocks in which an object is waiting, each listed once.
+pub type Backlog { waiting: Bitmap = Bitmap.new(), blocks: List<u32> = [], block_count: Size = 0 }
+
+pub fn Backlog.new() -> Backlog { Backlog {} }
+
+// Makes room for every object in this many blocks.
+pub fn Backlog.cover(edit self, block_count: Size) {
+  @waiting.cover(block_count)
+  @blocks.grow_to(block_count, 0)
+}
+
+pub fn Backlog.add(edit self, address: u32) {
+  block = address / block_size
+  if @waiting.first_in_block(block) is none {
+    @blocks[@block_count] = block
+    @block_count += 1
+  }
+
+  @waiting.add(address)
+}
+
+pub fn Backlog.pop(edit self) -> u32? {
+  if @block_count == 0 { return none }
+  block = @blocks[@block_count - 1]
+  address = @waiting.first_in_block(block) else panic("a listed block has an object waiting")
+  @waiting.remove(address)
+  if @waiting.first_in_block(block) is none { @block_count -= 1 }
+  address
+}
