@@ -3,6 +3,7 @@
 
 pub module
 
+import ./heap/marker { Marker }
 import ./heap/objects { Header, header_size }
 import ./heap/roots { Roots }
 import ./heap/sizes
@@ -17,7 +18,11 @@ pub type BlockCount = Int where 0 <= it <= sizes.max_block_count
 pub type Shape = objects.Shape
 pub type Usage = space.Usage
 
-pub data Options { initial_blocks: BlockCount = 1 }
+pub data Options {
+  initial_blocks: BlockCount = 1,
+  // How many objects the marker's work stack holds. Any size gives the same results.
+  mark_stack_size: Size = 1024,
+}
 
 // A shape that has been declared. Use it only with the heap that it came from.
 pub type Layout { number: u32 }
@@ -40,13 +45,29 @@ OutOfMemory is Shown {
   fn text(self) -> Text { "the heap has no room for the object" }
 }
 
-pub data Stats { size: Size, bytes: Usage, empty_blocks: Size }
+pub data Stats {
+  // The size of the heap, in bytes.
+  size: Size,
+  // An object counts as live until a collection finds that it's unreachable.
+  bytes: Usage,
+  empty_blocks: Size,
+  unswept_blocks: Size,
+  collections: Size,
+  // How many times an object has found the mark stack full, in all collections.
+  stack_overflows: Size,
+}
 
-pub type Heap { space: Space, shapes: List<Shape> = [], roots: Roots = Roots.new() }
+pub type Heap {
+  space: Space,
+  marker: Marker,
+  shapes: List<Shape> = [],
+  roots: Roots = Roots.new(),
+  collections: Size = 0,
+}
 
 pub fn Heap.new(options: Options = Options {}) -> Heap {
-  var heap = Heap { space: Space.new() }
-  heap.space.grow(options.initial_blocks)
+  var heap = Heap { space: Space.new(), marker: Marker.new(options.mark_stack_size) }
+  heap.grow(options.initial_blocks)
   heap
 }
 
@@ -83,7 +104,8 @@ pub fn Heap.allocate(edit self, layout: Layout, references: [Ref?] = [], length:
   Ref { address }
 }
 
-// Says whether an object is at this address.
+// Says whether an object is at this address. That's false once the object has been collected, but
+// only until another takes its place.
 pub fn Heap.has(self, object: Ref) -> Bool { @space.marks.has(object.address) }
 
 pub fn Heap.layout(self, object: Ref) -> Layout { Layout { number: @header(object).layout } }
@@ -122,8 +144,42 @@ pub fn Heap.set_root(edit self, root: Root, target: Ref?) {
 
 pub fn Heap.remove_root(edit self, take root: Root) { @roots.remove(root.index) }
 
+// Marks everything that the roots reach. The rest is swept later, as allocations need its slots.
+pub fn Heap.collect(edit self) {
+  claim never allocates
+  claim @space.memory == old @space.memory
+
+  @space.remark((memory, edit marks) => {
+    var live = 0
+    @roots.each_target(root => { live += @marker.mark(root, memory, @shapes, edit marks) })
+    live
+  })
+
+  @collections += 1
+}
+
+// Sweeps every block that's still waiting. Allocation never needs this, but afterward no bytes are
+// reported as unswept.
+pub fn Heap.sweep_all(edit self) {
+  claim never allocates
+
+  @space.sweep_all()
+}
+
 pub fn Heap.stats(self) -> Stats {
-  Stats { size: @space.memory.size, bytes: @space.usage, empty_blocks: @space.empty_blocks }
+  Stats {
+    size: @space.memory.size,
+    bytes: @space.usage,
+    empty_blocks: @space.empty_blocks,
+    unswept_blocks: @space.unswept_blocks,
+    collections: @collections,
+    stack_overflows: @marker.overflows,
+  }
+}
+
+fn Heap.grow(edit self, blocks: Size) {
+  @space.grow(blocks)
+  @marker.cover(@space.block_count())
 }
 
 // Every Ref from the program passes through here. If a dangling one were stored or written through,

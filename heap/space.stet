@@ -2,6 +2,7 @@
 //
 // Memory is cut into blocks, and a block into slots of one size. An object is marked when it's
 // allocated, so a slot is in use exactly when its address is marked, and there are no free lists.
+// Sweeping a block wipes its unmarked slots, and only then may they be handed out.
 
 import ./bitmap { Bitmap, lowest_address }
 import ./sizes { SizeClass, block_size, class_count, max_slot_size, words_per_block }
@@ -14,20 +15,32 @@ pub data Usage {
   free: Int = 0,
   // Headers, padding, and the ends of blocks that are too short for a slot.
   overhead: Int = 0,
+  // Unused slots in the blocks that haven't been swept since the last collection.
+  unswept: Int = 0,
 }
 
 type Contents = empty | slots(SizeClass)
-type Block { contents: Contents = :empty }
+
+// `next` links the block into one of its pool's two lists.
+type Block { contents: Contents = :empty, next: u32? = none }
 
 // Hands out the slots of one size. It works through a block one word of marks at a time, and
 // `free_bits` has the slots of that word that are left.
-type Pool { free_bits: u64 = 0, word: Size = 0, words_left: Size = 0 }
+type Pool {
+  free_bits: u64 = 0,
+  word: Size = 0,
+  words_left: Size = 0,
+  // The blocks that it goes to next. Each has at least one unused slot.
+  first_swept: u32? = none,
+  first_unswept: u32? = none,
+}
 
 pub type Space {
   pub memory: List<u8> = [],
   pub readonly marks: Bitmap = Bitmap.new(),
   pub readonly usage: Usage = Usage {},
   pub readonly empty_blocks: Size = 0,
+  pub readonly unswept_blocks: Size = 0,
   blocks: List<Block> = [],
   pools: [Pool; class_count] = [Pool {}; class_count],
   // No block below this one is empty.
@@ -77,7 +90,7 @@ fn Space.refill(edit self, class: SizeClass) -> Bool {
       @pools[class].word += 1
       @pools[class].words_left -= 1
     } else {
-      block = @start_block(class) else return false
+      block = @next_block(class) else return false
       @pools[class].word = block * words_per_block
       @pools[class].words_left = words_per_block - 1
     }
@@ -87,6 +100,14 @@ fn Space.refill(edit self, class: SizeClass) -> Bool {
   }
 
   true
+}
+
+// Returns a swept block that has a free slot. Empty blocks come last, since any size can use them.
+fn Space.next_block(edit self, class: SizeClass) -> Size? {
+  if @pools[class].first_swept is none { _ = @sweep_next(class) }
+  block = @pools[class].first_swept else return @start_block(class)
+  @pools[class].first_swept = @blocks[block].next
+  block
 }
 
 // Cuts an empty block into slots.
@@ -99,4 +120,85 @@ fn Space.start_block(edit self, class: SizeClass) -> Size? {
   @usage.free -= sizes.tail_size(class)
   @usage.overhead += sizes.tail_size(class)
   block
+}
+
+// Replaces the marks with those that `mark` sets, which returns the size of their objects' fields.
+// It sweeps nothing, and writes nothing in the memory.
+pub fn Space.remark(edit self, mark: fn([u8], edit Bitmap) -> Int) {
+  @marks.clear()
+  live = mark(@memory, edit @marks)
+
+  @pools.fill(Pool {})
+  @search_start = 0
+  @empty_blocks = 0
+  @unswept_blocks = 0
+  @usage = Usage {}
+
+  // In reverse, so that each list starts at its lowest block.
+  for block in reverse 0..@blocks.size { @classify(block) }
+
+  // So far, the whole of each marked slot has been counted as overhead.
+  @usage.overhead -= live
+  @usage.live = live
+}
+
+// Finds from its marks whether a block is empty, full or waiting to be swept.
+fn Space.classify(edit self, block: Size) {
+  marked = @marks.count_in_block(block)
+  if marked == 0 { @blocks[block].contents = :empty }
+
+  match @blocks[block].contents {
+    :empty => {
+      @empty_blocks += 1
+      @usage.free += block_size
+    }
+    :slots(class) => {
+      unused = (sizes.slots_per_block(class) - marked) * sizes.slot_size(class)
+      @usage.unswept += unused
+      @usage.overhead += block_size - unused
+      if unused > 0 {
+        @blocks[block].next = replace(edit @pools[class].first_unswept, u32(block))
+        @unswept_blocks += 1
+      }
+    }
+  }
+}
+
+pub fn Space.sweep_all(edit self) {
+  for class in 0..class_count {
+    while @sweep_next(SizeClass(class)) {}
+  }
+}
+
+// Sweeps one block of this size, and returns false if there was none.
+fn Space.sweep_next(edit self, class: SizeClass) -> Bool {
+  edit pool = @pools[class]
+  block = pool.first_unswept else return false
+  pool.first_unswept = @blocks[block].next
+  @blocks[block].next = replace(edit pool.first_swept, block)
+
+  freed = wipe_unmarked(edit @memory, @marks, block, class)
+  @unswept_blocks -= 1
+  @usage.unswept -= freed
+  @usage.free += freed
+  true
+}
+
+// Fills the gaps between a block's marked slots with zeros, and returns their total size.
+fn wipe_unmarked(edit memory: [u8], marks: Bitmap, block: Size, class: SizeClass) -> Int {
+  var gap_start = block * block_size, wiped = 0
+  for word in block * words_per_block..(block + 1) * words_per_block {
+    var bits = marks.word(word)
+    while bits != 0 {
+      survivor = Int(lowest_address(word, bits))
+      bits &= bits - 1
+      if survivor > gap_start { memory[gap_start..survivor].fill(0) }
+      wiped += survivor - gap_start
+      gap_start = survivor + sizes.slot_size(class)
+    }
+  }
+
+  end = (block + 1) * block_size - sizes.tail_size(class)
+  memory[gap_start..end].fill(0)
+  wiped + end - gap_start
 }
