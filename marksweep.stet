@@ -92,8 +92,7 @@ pub fn Heap.allocate(edit self, layout: Layout, references: [Ref?] = [], length:
     panic("the object has fewer references than it was given")
   }
 
-  small_size = sizes.SmallSize.of(size) else fail OutOfMemory {}
-  address = @space.allocate(small_size, header_size) else fail OutOfMemory {}
+  address = @space.allocate(size, header_size) else fail OutOfMemory {}
   header = Header { layout: layout.number, length: u32(length) }
   objects.write_header(edit @space.memory, address, header)
   for index, target in references {

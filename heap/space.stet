@@ -2,7 +2,8 @@
 //
 // Memory is cut into blocks, and a block into slots of one size. An object is marked when it's
 // allocated, so a slot is in use exactly when its address is marked, and there are no free lists.
-// Sweeping a block wipes its unmarked slots, and only then may they be handed out.
+// Sweeping a block wipes its unmarked slots, and only then may they be handed out. An object that's
+// too large for any slot gets a run of whole blocks.
 
 import ./bitmap { Bitmap, lowest_address }
 import ./sizes { SizeClass, block_size, class_count, max_slot_size, words_per_block }
@@ -19,7 +20,8 @@ pub data Usage {
   unswept: Int = 0,
 }
 
-type Contents = empty | slots(SizeClass)
+// Each block of a large object holds that object's address.
+type Contents = empty | slots(SizeClass) | part_of(u32)
 
 // `next` links the block into one of its pool's two lists.
 type Block { contents: Contents = :empty, next: u32? = none }
@@ -43,8 +45,9 @@ pub type Space {
   pub readonly unswept_blocks: Size = 0,
   blocks: List<Block> = [],
   pools: [Pool; class_count] = [Pool {}; class_count],
-  // No block below this one is empty.
-  search_start: Size = 0,
+  // No run of n empty blocks starts below search_starts[n - 1]. This keeps each search from going
+  // over the same short gaps again.
+  search_starts: List<u32> = [],
 }
 
 pub fn Space.new() -> Space { Space {} }
@@ -58,6 +61,7 @@ pub fn Space.grow(edit self, count: Size) {
   @memory.reserve_exact(count * block_size)
   @memory.grow_by(count * block_size, 0)
   @blocks.grow_by(count, Block {})
+  @search_starts.grow_by(count, 0)
   @marks.cover(@blocks.size)
   @empty_blocks += count
   @usage.free += count * block_size
@@ -65,7 +69,9 @@ pub fn Space.grow(edit self, count: Size) {
 
 // Returns the address of `size` bytes of zeros, or none if there's no room. The first
 // `header_size` of them count as overhead.
-pub fn Space.allocate(edit self, size: sizes.SmallSize, header_size: Size) -> u32? {
+pub fn Space.allocate(edit self, size: Size, header_size: Size) -> u32? {
+  if size > max_slot_size { return @allocate_large(size, header_size) }
+
   class = sizes.class_for(size)
   if @pools[class].free_bits == 0 and not @refill(class) { return none }
 
@@ -73,6 +79,14 @@ pub fn Space.allocate(edit self, size: sizes.SmallSize, header_size: Size) -> u3
   address = lowest_address(pool.word, pool.free_bits)
   pool.free_bits &= pool.free_bits - 1
   @occupy(address, sizes.slot_size(class), size - header_size)
+  address
+}
+
+fn Space.allocate_large(edit self, size: Size, header_size: Size) -> u32? {
+  count = size.ceil_div(block_size)
+  address = u32(try @take_run(count) * block_size)
+  for edit block in @blocks[address / block_size..][..count] { block.contents = :part_of(address) }
+  @occupy(address, count * block_size, size - header_size)
   address
 }
 
@@ -112,14 +126,33 @@ fn Space.next_block(edit self, class: SizeClass) -> Size? {
 
 // Cuts an empty block into slots.
 fn Space.start_block(edit self, class: SizeClass) -> Size? {
-  block = @search_start + try @blocks[@search_start..].find_where(it => it.contents is :empty)
-  @search_start = block + 1
-  @empty_blocks -= 1
-  @memory.chunk(block, block_size).fill(0)
+  block = try @take_run(1)
   @blocks[block].contents = :slots(class)
   @usage.free -= sizes.tail_size(class)
   @usage.overhead += sizes.tail_size(class)
   block
+}
+
+// Wipes the lowest run of `count` empty blocks, and returns its first. The caller gives them their
+// contents.
+fn Space.take_run(edit self, count: Size) -> Size? {
+  if count > @empty_blocks { return none }
+  first = try find_run(@blocks, @search_starts[count - 1], count)
+  @search_starts[count - 1] = u32(first + count)
+  @empty_blocks -= count
+  @memory[first * block_size..(first + count) * block_size].fill(0)
+  first
+}
+
+fn find_run(blocks: [Block], from: Size, count: Size) -> Size? {
+  var first = from
+  while first + count <= blocks.size {
+    run = blocks[first..first + count]
+    last_used = run.find_last_where(block => block.contents is not :empty) else return first
+    first += last_used + 1
+  }
+
+  none
 }
 
 // Replaces the marks with those that `mark` sets, which returns the size of their objects' fields.
@@ -129,7 +162,7 @@ pub fn Space.remark(edit self, mark: fn([u8], edit Bitmap) -> Int) {
   live = mark(@memory, edit @marks)
 
   @pools.fill(Pool {})
-  @search_start = 0
+  @search_starts.fill(0)
   @empty_blocks = 0
   @unswept_blocks = 0
   @usage = Usage {}
@@ -137,14 +170,19 @@ pub fn Space.remark(edit self, mark: fn([u8], edit Bitmap) -> Int) {
   // In reverse, so that each list starts at its lowest block.
   for block in reverse 0..@blocks.size { @classify(block) }
 
-  // So far, the whole of each marked slot has been counted as overhead.
+  // So far, the whole of each marked slot or run has been counted as overhead.
   @usage.overhead -= live
   @usage.live = live
 }
 
 // Finds from its marks whether a block is empty, full or waiting to be swept.
 fn Space.classify(edit self, block: Size) {
-  marked = @marks.count_in_block(block)
+  marked = match @blocks[block].contents {
+    :empty => 0
+    :slots(_) => @marks.count_in_block(block)
+    :part_of(object) => Int(@marks.has(object))
+  }
+
   if marked == 0 { @blocks[block].contents = :empty }
 
   match @blocks[block].contents {
@@ -152,6 +190,7 @@ fn Space.classify(edit self, block: Size) {
       @empty_blocks += 1
       @usage.free += block_size
     }
+    :part_of(_) => @usage.overhead += block_size
     :slots(class) => {
       unused = (sizes.slots_per_block(class) - marked) * sizes.slot_size(class)
       @usage.unswept += unused

@@ -36,3 +36,31 @@ test "headers, padding and a block's tail are overhead" {
   // The slot has 24 bytes, and 170 of those leave 16 at the end of the block.
   expect space.usage == Usage { live: 12, overhead: 8 + 4 + 16, free: 169 * 24 + 4096 }
 }
+
+test "a large object takes whole blocks" {
+  var space = space_of(5)
+  expect space.allocate(2049, 8) == 0
+  expect space.allocate(4096, 8) == 4096
+  expect space.allocate(4097, 8) == 2 * 4096
+  expect space.allocate(4097, 8) is none
+  live = 2041 + 4088 + 4089
+  expect space.usage == Usage { live, overhead: 4 * 4096 - live, free: 4096 }
+}
+
+test "a large object takes the lowest gap that's long enough" {
+  var space = space_of(10)
+  for _ in 0..10 { _ = space.allocate(4096, 8) }
+
+  // This leaves gaps at blocks 0, 2 to 3, and 5 to 9.
+  space.remark((_, edit marks) => {
+    for block in [1, 4] { marks.add(u32(block * 4096)) }
+    2 * 4088
+  })
+
+  expect space.allocate(6 * 4096, 8) is none
+  expect space.allocate(3 * 4096, 8) == 5 * 4096
+  expect space.allocate(2 * 4096, 8) == 2 * 4096
+  expect space.allocate(2 * 4096, 8) == 8 * 4096
+  expect space.allocate(16, 8) == 0
+  expect space.empty_blocks == 0
+}

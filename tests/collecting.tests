@@ -99,3 +99,27 @@ test "after a full sweep, live, free and overhead bytes add up" {
   for _ in 0..320 { _ = heap.allocate(layout) }
   expect heap.stats().bytes.free == 4096 and heap.stats().empty_blocks == 1
 }
+
+test "a large vector keeps its items alive, though they overflow the stack" {
+  var heap = Heap.new(Options { initial_blocks: 32, mark_stack_size: 4 })
+  cell = heap.declare(cell_shape)
+  vector = heap.allocate(heap.declare(Shape { references_per_item: 1 }), length: 3000)
+  root = heap.add_root(vector)
+  for index in 0..3000 {
+    inner = heap.allocate(cell)
+    heap.bytes(inner).store_le32(0, u32(index))
+    heap.set(vector, index, heap.allocate(cell, [inner]))
+  }
+
+  heap.collect()
+  heap.sweep_all()
+  expect heap.stats().stack_overflows == 2996 and heap.stats().bytes.live == 3000 * (4 + 8 + 8)
+  for index in 0..3000 {
+    inner = try heap.get(try heap.get(vector, index), 0)
+    expect heap.bytes(inner).load_le32(0) == index
+  }
+
+  heap.remove_root(root)
+  heap.collect()
+  expect heap.stats().empty_blocks == 32
+}
