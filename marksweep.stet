@@ -3,6 +3,8 @@
 
 pub module
 
+import hint
+import ./heap/growth
 import ./heap/marker { Marker }
 import ./heap/objects { Header, header_size }
 import ./heap/roots { Roots }
@@ -20,9 +22,11 @@ pub type Usage = space.Usage
 
 pub data Options {
   initial_blocks: BlockCount = 1,
+  // The default is all that 32-bit addresses can reach, which is 4 GiB.
+  max_blocks: BlockCount = sizes.max_block_count,
   // How many objects the marker's work stack holds. Any size gives the same results.
   mark_stack_size: Size = 1024,
-}
+} where initial_blocks <= max_blocks
 
 // A shape that has been declared. Use it only with the heap that it came from.
 pub type Layout { number: u32 }
@@ -38,11 +42,11 @@ Ref is Equal
 // passed to `remove_root`. It can't be copied, so it can't be used after that.
 pub unique type Root { index: u32 }
 
-// There's no room for the object.
+// There's no room for the object, even after a collection and with the heap at `max_blocks`.
 pub data OutOfMemory {}
 
 OutOfMemory is Shown {
-  fn text(self) -> Text { "the heap has no room for the object" }
+  fn text(self) -> Text { "the heap has no room for the object within max_blocks" }
 }
 
 pub data Stats {
@@ -52,6 +56,9 @@ pub data Stats {
   bytes: Usage,
   empty_blocks: Size,
   unswept_blocks: Size,
+  // The last collection left too little room. So when that runs out the heap will grow, if its
+  // limit allows, and not collect again.
+  should_grow: Bool,
   collections: Size,
   // How many times an object has found the mark stack full, in all collections.
   stack_overflows: Size,
@@ -60,13 +67,17 @@ pub data Stats {
 pub type Heap {
   space: Space,
   marker: Marker,
+  max_blocks: BlockCount,
   shapes: List<Shape> = [],
   roots: Roots = Roots.new(),
+  should_grow: Bool = false,
+  used_after_collection: Size = 0,
   collections: Size = 0,
 }
 
 pub fn Heap.new(options: Options = Options {}) -> Heap {
-  var heap = Heap { space: Space.new(), marker: Marker.new(options.mark_stack_size) }
+  marker = Marker.new(options.mark_stack_size)
+  var heap = Heap { space: Space.new(), marker, max_blocks: options.max_blocks }
   heap.grow(options.initial_blocks)
   heap
 }
@@ -79,6 +90,9 @@ pub fn Heap.declare(edit self, shape: Shape) -> Layout {
 
 // Makes an object with `length` items. It starts with the given references, and its other
 // references are none and its bytes are zeros.
+//
+// This is the only call besides `collect` that may collect. It keeps the given references alive,
+// but any other Ref that's needed afterward has to be reachable from a root.
 pub fn Heap.allocate(edit self, layout: Layout, references: [Ref?] = [], length: Size = 0) -> Ref
     fails OutOfMemory {
   shape = @shapes[layout.number]
@@ -92,7 +106,7 @@ pub fn Heap.allocate(edit self, layout: Layout, references: [Ref?] = [], length:
     panic("the object has fewer references than it was given")
   }
 
-  address = @space.allocate(size, header_size) else fail OutOfMemory {}
+  address = @space.allocate(size, header_size) else @make_room(size, references)
   header = Header { layout: layout.number, length: u32(length) }
   objects.write_header(edit @space.memory, address, header)
   for index, target in references {
@@ -148,13 +162,7 @@ pub fn Heap.collect(edit self) {
   claim never allocates
   claim @space.memory == old @space.memory
 
-  @space.remark((memory, edit marks) => {
-    var live = 0
-    @roots.each_target(root => { live += @marker.mark(root, memory, @shapes, edit marks) })
-    live
-  })
-
-  @collections += 1
+  @collect_keeping([])
 }
 
 // Sweeps every block that's still waiting. Allocation never needs this, but afterward no bytes are
@@ -171,9 +179,45 @@ pub fn Heap.stats(self) -> Stats {
     bytes: @space.usage,
     empty_blocks: @space.empty_blocks,
     unswept_blocks: @space.unswept_blocks,
+    should_grow: @should_grow,
     collections: @collections,
     stack_overflows: @marker.overflows,
   }
+}
+
+fn Heap.collect_keeping(edit self, kept: [Ref?]) {
+  @space.remark((memory, edit marks) => {
+    var live = 0
+    @roots.each_target(root => { live += @marker.mark(root, memory, @shapes, edit marks) })
+    for target in kept {
+      object = target else continue
+      live += @marker.mark(object.address, memory, @shapes, edit marks)
+    }
+
+    live
+  })
+
+  @collections += 1
+  @used_after_collection = @space.used_bytes()
+  @should_grow = growth.is_crowded(@space.used_bytes() + @roots.table_size(), @space.memory.size)
+}
+
+// Collects or grows for a request that the space has just refused, and then allocates it.
+fn Heap.make_room(edit self, size: Size, kept: [Ref?]) -> u32 fails OutOfMemory {
+  hint.no_inline()
+  if @should_grow and @grow_for(size) is some(address) { return address }
+
+  allocated = @space.used_bytes() - @used_after_collection + size
+  @collect_keeping(kept)
+  if growth.is_fragmented(allocated, @space.memory.size) { @should_grow = true }
+  @space.allocate(size, header_size) else @grow_for(size) else fail OutOfMemory {}
+}
+
+// Grows the heap and allocates in the new part, or does nothing if the limit is too low for that.
+fn Heap.grow_for(edit self, size: Size) -> u32? {
+  @grow(try growth.blocks_to_add(@space.block_count(), @space.missing_blocks(size), @max_blocks))
+  @should_grow = false
+  @space.allocate(size, header_size) else panic("the heap has grown by enough")
 }
 
 fn Heap.grow(edit self, blocks: Size) {

@@ -9,6 +9,9 @@ const not_registered = "this Root is from another heap"
 
 pub fn Roots.new() -> Roots { Roots {} }
 
+// Returns roughly how many bytes a visit to every root reads.
+pub fn Roots.table_size(self) -> Int { @entries.size * 8 }
+
 // Adds a root, and returns its index.
 pub fn Roots.add(edit self, target: u32?) -> u32 {
   index = @first_vacant else {

@@ -67,6 +67,17 @@ pub fn Space.grow(edit self, count: Size) {
   @usage.free += count * block_size
 }
 
+// Returns the bytes that are neither free nor waiting to be swept.
+pub fn Space.used_bytes(self) -> Int { @usage.live + @usage.overhead }
+
+// Returns how many blocks have to be added for `size` bytes to fit at the end.
+pub fn Space.missing_blocks(self, size: Size) -> Size {
+  count = size.ceil_div(block_size)
+  last = @blocks.last_items(count)
+  last_used = last.find_last_where(block => block.contents is not :empty) else -1
+  count - (last.size - last_used - 1)
+}
+
 // Returns the address of `size` bytes of zeros, or none if there's no room. The first
 // `header_size` of them count as overhead.
 pub fn Space.allocate(edit self, size: Size, header_size: Size) -> u32? {

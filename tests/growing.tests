@@ -1,0 +1,89 @@
+import marksweep { Heap, Layout, Options, OutOfMemory, Root, Shape, block_size }
+
+// 256 cells fill a block.
+const cell_shape = Shape { references: 2 }
+const string_shape = Shape { bytes_per_item: 1 }
+
+fn push(edit heap: Heap, cell: Layout, list: Root) {
+  heap.set_root(list, heap.allocate(cell, [heap.get_root(list)]))
+}
+
+test "garbage alone never makes the heap grow" {
+  var heap = Heap.new()
+  cell = heap.declare(cell_shape)
+  for _ in 0..10 * 256 { _ = heap.allocate(cell) }
+  expect heap.stats().size == block_size and heap.stats().collections == 9
+  expect not heap.stats().should_grow
+}
+
+test "the references for a new object survive the collection that it causes" {
+  var heap = Heap.new()
+  cell = heap.declare(cell_shape)
+  var list = heap.allocate(cell)
+  for _ in 1..2000 { list = heap.allocate(cell, [none, list]) }
+  expect heap.stats().collections > 0 and heap.stats().bytes.live == 2000 * 8
+}
+
+test "a heap that should grow first uses every unswept block" {
+  var heap = Heap.new(Options { initial_blocks: 4 })
+  cell = heap.declare(cell_shape)
+  list = heap.add_root(none)
+  for _ in 0..256 {
+    for _ in 0..3 { push(edit heap, cell, list) }
+    _ = heap.allocate(cell)
+  }
+
+  heap.collect()
+  expect heap.stats().should_grow and heap.stats().unswept_blocks == 4
+  for _ in 0..256 { _ = heap.allocate(cell) }
+  expect heap.stats().size == 4 * block_size and heap.stats().unswept_blocks == 0
+
+  _ = heap.allocate(cell)
+  expect heap.stats().size == 6 * block_size and heap.stats().collections == 1
+  expect not heap.stats().should_grow
+}
+
+test "a heap is filled to its limit before it fails, and then recovers" {
+  var heap = Heap.new(Options { initial_blocks: each(0, 1, 7), max_blocks: 7 })
+  cell = heap.declare(cell_shape)
+  list = heap.add_root(none)
+  for _ in 0..7 * 256 { push(edit heap, cell, list) }
+  expect heap.allocate(cell) fails OutOfMemory {}
+  expect heap.stats().size == 7 * block_size and heap.stats().bytes.live == 7 * 256 * 8
+  expect heap.stats().should_grow
+
+  heap.set_root(list, none)
+  expect heap.allocate(cell) succeeds
+}
+
+test "a large object uses the empty blocks at the end, and one that can't fit adds none" {
+  var heap = Heap.new(Options { initial_blocks: 4, max_blocks: 10 })
+  string = heap.declare(string_shape)
+  _ = heap.add_root(heap.allocate(string))
+  expect heap.allocate(string, length: 9 * block_size - 7) fails OutOfMemory {}
+  expect heap.stats().size == 4 * block_size
+  expect heap.allocate(string, length: 9 * block_size - 8).address == block_size
+}
+
+test "scattered survivors don't cause a collection for every block that's allocated" {
+  var heap = Heap.new(Options { initial_blocks: 33 })
+  cell = heap.declare(cell_shape)
+  list = heap.add_root(none)
+  for _ in 0..32 {
+    push(edit heap, cell, list)
+    for _ in 1..256 { _ = heap.allocate(cell) }
+  }
+
+  // Only one block is left for these, though the heap is nearly all garbage.
+  string = heap.declare(string_shape)
+  for _ in 0..200 { _ = heap.allocate(string, length: 4000) }
+  expect heap.stats().collections <= 15 and heap.stats().size == 50 * block_size
+}
+
+test "many roots don't cause a collection for every block that's allocated" {
+  var heap = Heap.new()
+  for _ in 0..10_000 { _ = heap.add_root(none) }
+  string = heap.declare(string_shape)
+  for _ in 0..200 { _ = heap.allocate(string, length: 4000) }
+  expect heap.stats().collections <= 15
+}
