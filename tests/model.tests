@@ -1,0 +1,232 @@
+// Runs random programs on the heap and on a plain model of it, and checks the rules in NOTES.md.
+// The model uses only the package's public calls, and shares none of its code.
+
+import marksweep { Heap, Layout, Options, Ref, Root, Shape, Stats }
+import random
+
+const block = 4096
+
+// The model has to know how objects are packed, to say whether one would have fitted.
+const slots = [
+  16, 24, 32, 40, 48, 56, 64, 80, 96, 112, 128, 160, 192, 224, 256, 288, 336, 408, 448, 512, 584,
+  680, 816, 1024, 1360, 2048,
+]
+
+const shapes = [
+  Shape {},
+  Shape { references: 2 },
+  Shape { references: 3, bytes: 1 },
+  Shape { references: 2, bytes: 1000 },
+  Shape { bytes_per_item: 1 },
+  Shape { references: 1, bytes: 3, references_per_item: 1, bytes_per_item: 2 },
+]
+
+// Every one of an object's bytes is `filler`.
+data Object { layout: Layout, references: List<Ref?>, byte_count: Int, filler: u8 }
+
+fn Object.field_size(self) -> Int { 4 * @references.size + @byte_count }
+
+fn Object.slot_size(self) -> Int {
+  size = 8 + @field_size()
+  slots.first_where(slot => slot >= size) else size.round_up(block)
+}
+
+type World {
+  heap: Heap,
+  max_blocks: Int,
+  layouts: List<Layout>,
+  rng: random.Rng,
+  roots: List<Root> = [],
+  root_targets: List<Ref?> = [],
+  objects: Map<Ref, Object> = Map(),
+}
+
+// Returns none or any object, even an unreachable one, which may be used until it's collected.
+fn World.pick(edit self) -> Ref? {
+  if @rng.chance(0.15) { none } else { @rng.choice(@objects.keys()) }
+}
+
+fn World.forget_unreachable(edit self, kept: [Ref?]) {
+  var found = Set<Ref>(), waiting = @root_targets + kept
+  while waiting.pop() is some(next) {
+    if next is some(object) and not found.has(object) {
+      found.add(object)
+      waiting.extend(@objects[object].references)
+    }
+  }
+
+  @objects.retain((object, _) => found.has(object))
+}
+
+// Returns the slot sizes of the objects that are in each block.
+fn World.occupants(self, heap_size: Int) -> List<List<Int>> {
+  var blocks = List.filled(heap_size / block, List<Int>())
+  for ref, object in @objects {
+    start = Int(ref.address)
+    for index in start / block..(start + object.slot_size()).ceil_div(block) {
+      blocks[index].push(object.slot_size())
+    }
+  }
+
+  blocks
+}
+
+fn World.has_room(self, slot_size: Int, heap_size: Int) -> Bool {
+  var empty_run = 0
+  for sizes in @occupants(heap_size) {
+    empty_run = if sizes.is_empty() { empty_run + 1 } else { 0 }
+    if empty_run * block >= slot_size { return true }
+    if sizes.has(slot_size) and (sizes.size + 1) * slot_size <= block { return true }
+  }
+
+  false
+}
+
+fn World.allocate(edit self) {
+  kind = @rng.below(shapes.size)
+  shape = shapes[kind]
+  longest = if @rng.chance(0.2) { 3000 } else { 12 }
+  length = if shape.bytes_per_item > 0 { @rng.below(longest) } else { 0 }
+  var object = Object {
+    layout: @layouts[kind],
+    references: List.filled(shape.references + length * shape.references_per_item, none),
+    byte_count: shape.bytes + length * shape.bytes_per_item,
+    filler: 0,
+  }
+
+  given = List.filled_by(@rng.below(min(object.references.size, 3) + 1), _ => @pick())
+  for index, target in given { object.references[index] = target }
+
+  before = @heap.stats()
+  ref = @heap.allocate(object.layout, given, length) catch _ {
+    @forget_unreachable(given)
+    expect not @has_room(object.slot_size(), @max_blocks * block)
+    expect @heap.stats().size == before.size
+    return
+  }
+
+  after = @heap.stats()
+  if after.collections > before.collections { @forget_unreachable(given) }
+  @check_allocation(before, after, ref, object.slot_size())
+  expect @heap.length(ref) == length
+  @check_object(ref, object)
+
+  object.filler = u8(@rng.between(1, 255))
+  @heap.bytes(ref).fill(object.filler)
+  @objects[ref] = object
+}
+
+fn World.check_allocation(self, before: Stats, after: Stats, ref: Ref, slot_size: Int) {
+  start = Int(ref.address)
+  for other, object in @objects {
+    expect start + slot_size <= other.address or Int(other.address) + object.slot_size() <= start
+  }
+
+  if after.size > before.size { expect not @has_room(slot_size, before.size) }
+  if after.collections == before.collections {
+    expect (after.size > before.size) == not @has_room(slot_size, before.size)
+
+    // If it swept, that was one block, and the one that the object is in.
+    swept = before.unswept_blocks - after.unswept_blocks
+    expect swept == 0 or swept == 1
+    if swept == 1 {
+      neighbors = @occupants(after.size)[start / block]
+      expect neighbors.has(slot_size)
+      expect before.bytes.unswept - after.bytes.unswept
+        == (block / slot_size - neighbors.size) * slot_size
+    }
+  }
+}
+
+fn World.check_object(self, ref: Ref, object: Object) {
+  expect @heap.layout(ref) == object.layout
+  expect List.filled_by(@heap.reference_count(ref), i => @heap.get(ref, i)) == object.references
+  expect @heap.bytes(ref) == List.filled(object.byte_count, object.filler)
+}
+
+fn World.check_stats(self) {
+  stats = @heap.stats()
+  blocks = @occupants(stats.size)
+  var live = 0, taken = 0
+  for _, object in @objects {
+    live += object.field_size()
+    taken += object.slot_size()
+  }
+
+  tails = blocks.sum(sizes => if sizes is [size, ..] and size < block { block % size } else { 0 })
+  expect stats.size <= @max_blocks * block
+  expect stats.empty_blocks == blocks.count(sizes => sizes.is_empty())
+  expect stats.bytes.live == live and stats.bytes.overhead == taken - live + tails
+  expect stats.bytes.free + stats.bytes.unswept == stats.size - taken - tails
+}
+
+fn World.link(edit self) {
+  source = @pick() else return
+  count = @objects[source].references.size
+  if count == 0 { return }
+  index = @rng.below(count)
+  target = @pick()
+  @heap.set(source, index, target)
+  @objects[source].references[index] = target
+}
+
+fn World.change_roots(edit self) {
+  target = @pick()
+  index = @rng.below(16)
+  if index >= @roots.size {
+    @roots.push(@heap.add_root(target))
+    @root_targets.push(target)
+  } else if @rng.chance(0.5) {
+    @heap.set_root(@roots[index], target)
+    @root_targets[index] = target
+  } else {
+    @heap.remove_root(@roots.remove(index))
+    @root_targets.remove(index)
+  }
+}
+
+fn World.collect(edit self) {
+  known = @objects.keys()
+  @heap.collect()
+  @forget_unreachable([])
+  for ref in known { expect @heap.has(ref) == @objects.has(ref) }
+  for ref, object in @objects { @check_object(ref, object) }
+
+  // No block has been swept yet, so the only free bytes are those of empty blocks.
+  expect @heap.stats().bytes.free == @heap.stats().empty_blocks * block
+}
+
+fn World.sweep_all(edit self) {
+  @heap.sweep_all()
+  stats = @heap.stats()
+  expect stats.bytes.live + stats.bytes.free + stats.bytes.overhead == stats.size
+  expect stats.unswept_blocks == 0
+  for ref, object in @objects { @check_object(ref, object) }
+}
+
+type StackSize = Int where 0 <= it <= 4
+type Limit = Int where 1 <= it <= 64
+
+test "the heap agrees with a plain model" (seed: u32, mark_stack_size: StackSize, limit: Limit) {
+  set_time_limit(120s)
+  var heap = Heap.new(Options { max_blocks: limit, mark_stack_size })
+  layouts = shapes.map(shape => heap.declare(shape))
+  var world = World { heap, max_blocks: limit, layouts, rng: random.new(seed) }
+  for _ in 0..600 {
+    match world.rng.below(100) {
+      0..=1 => world.collect()
+      2 => world.sweep_all()
+      3..=14 => world.change_roots()
+      15..=44 => world.link()
+      else => world.allocate()
+    }
+
+    world.check_stats()
+  }
+
+  world.collect()
+  world.sweep_all()
+  for index, root in world.roots {
+    expect world.heap.get_root(root) == world.root_targets[index]
+  }
+}
