@@ -6,7 +6,7 @@ pub module
 import hint
 import ./heap/growth
 import ./heap/marker { Marker }
-import ./heap/objects { Header, header_size }
+import ./heap/objects { Header, Objects, header_size }
 import ./heap/roots { Roots }
 import ./heap/sizes
 import ./heap/space { Space }
@@ -187,11 +187,12 @@ pub fn Heap.stats(self) -> Stats {
 
 fn Heap.collect_keeping(edit self, kept: [Ref?]) {
   @space.remark((memory, edit marks) => {
+    heap = Objects { memory, shapes: @shapes }
     var live = 0
-    @roots.each_target(root => { live += @marker.mark(root, memory, @shapes, edit marks) })
+    @roots.each_target(root => { live += @marker.mark(root, heap, edit marks) })
     for target in kept {
       object = target else continue
-      live += @marker.mark(object.address, memory, @shapes, edit marks)
+      live += @marker.mark(object.address, heap, edit marks)
     }
 
     live
@@ -246,5 +247,5 @@ fn Heap.header(self, object: Ref) -> Header {
 
 inline fn Heap.fields(self, object: Ref) -> objects.Fields {
   @check(object)
-  objects.fields_of(@space.memory, @shapes, object.address)
+  Objects { memory: @space.memory, shapes: @shapes }.fields(object.address)
 }

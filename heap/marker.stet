@@ -6,7 +6,7 @@
 
 import ./backlog { Backlog }
 import ./bitmap { Bitmap }
-import ./objects { Shape, reference_size }
+import ./objects { Objects, reference_size }
 
 pub type Marker {
   stack: List<u32>,
@@ -21,7 +21,7 @@ pub fn Marker.new(stack_size: Size) -> Marker { Marker { stack: List.filled(stac
 pub fn Marker.cover(edit self, block_count: Size) { @backlog.cover(block_count) }
 
 // Marks what `root` reaches, and returns the size of the fields of the objects that it marked.
-pub fn Marker.mark(edit self, root: u32, memory: [u8], shapes: [Shape], edit marks: Bitmap) -> Int {
+pub fn Marker.mark(edit self, root: u32, heap: Objects, edit marks: Bitmap) -> Int {
   claim never allocates
 
   if marks.has(root) { return 0 }
@@ -29,10 +29,10 @@ pub fn Marker.mark(edit self, root: u32, memory: [u8], shapes: [Shape], edit mar
 
   var object = root, depth = 0, live_bytes = 0
   loop {
-    fields = objects.fields_of(memory, shapes, object)
+    fields = heap.fields(object)
     live_bytes += fields.size()
     for at in fields.start..fields.middle by reference_size {
-      target = objects.read_reference(memory, at) else continue
+      target = objects.read_reference(heap.memory, at) else continue
       if marks.has(target) { continue }
       marks.add(target)
       if depth < @stack.size {

@@ -1,6 +1,6 @@
 import ./sizes { block_size }
 
-const shapes = [Shape { references_per_item: 1 }]
+const shapes = [objects.Shape { references_per_item: 1 }]
 
 // Nodes are this far apart, so that a few of them span several blocks.
 const spacing = 1024
@@ -36,8 +36,9 @@ fn check_marking(edges: [List<Int>], roots: [Int], stack_size: Size) -> Int {
   var marker = Marker.new(stack_size), marks = Bitmap.new(), live_bytes = 0
   marker.cover(memory.size.ceil_div(block_size))
   marks.cover(memory.size.ceil_div(block_size))
+  heap = Objects { memory, shapes }
   for root in roots {
-    live_bytes += marker.mark(address_of(root), memory, shapes, edit marks)
+    live_bytes += marker.mark(address_of(root), heap, edit marks)
   }
 
   expected = reachable(edges, roots)

@@ -44,9 +44,13 @@ pub fn write_header(edit memory: [u8], address: u32, header: Header) {
 // middle..end.
 pub data Fields { start: Int, middle: Int, end: Int }
 
-pub inline fn fields_of(memory: [u8], shapes: [Shape], address: u32) -> Fields {
-  header = read_header(memory, address)
-  shape = shapes[header.layout]
+// A heap's memory, with the shapes that its headers name. Only the heap writes headers and
+// references, so they're trusted: this isn't for reading bytes from outside.
+pub data Objects { memory: [u8], shapes: [Shape] }
+
+pub inline fn Objects.fields(self, address: u32) -> Fields {
+  header = read_header(@memory, address)
+  shape = @shapes[header.layout]
   start = Int(address) + header_size
   middle = start + (shape.references + shape.references_per_item * header.length) * reference_size
   Fields { start, middle, end: middle + shape.bytes + shape.bytes_per_item * header.length }
