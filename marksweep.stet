@@ -93,8 +93,12 @@ pub fn Heap.declare(edit self, shape: Shape) -> Layout {
 //
 // This is the only call besides `collect` that may collect. It keeps the given references alive,
 // but any other Ref that's needed afterward has to be reachable from a root.
-pub fn Heap.allocate(edit self, layout: Layout, references: [Ref?] = [], length: Size = 0) -> Ref
-    fails OutOfMemory {
+pub inline fn Heap.allocate(
+  edit self,
+  layout: Layout,
+  references: [Ref?] = [],
+  length: Size = 0,
+) -> Ref fails OutOfMemory {
   shape = @shapes[layout.number]
   if length > 0 and not shape.has_items() { panic("this layout has no items, so it has no length") }
   for target in references {

@@ -8,6 +8,9 @@ import ./backlog { Backlog }
 import ./bitmap { Bitmap }
 import ./objects { Objects, reference_size }
 
+// How many objects are fetched ahead of the one being scanned. It has to be a power of two.
+const ring_size = 16
+
 pub type Marker {
   stack: List<u32>,
   backlog: Backlog = Backlog.new(),
@@ -27,9 +30,12 @@ pub fn Marker.mark(edit self, root: u32, heap: Objects, edit marks: Bitmap) -> I
   if marks.has(root) { return 0 }
   marks.add(root)
 
-  var object = root, depth = 0, live_bytes = 0
-  loop {
-    fields = heap.fields(object)
+  // Objects pass through this ring on their way to be scanned, so that their cache misses overlap.
+  var ring = [root; ring_size], entered = 1, scanned = 0
+  var depth = 0, live_bytes = 0
+  while scanned < entered {
+    fields = heap.fields(ring[scanned & (ring_size - 1)])
+    scanned += 1
     live_bytes += fields.size()
     for at in fields.start..fields.middle by reference_size {
       target = objects.read_reference(heap.memory, at) else continue
@@ -44,11 +50,19 @@ pub fn Marker.mark(edit self, root: u32, heap: Objects, edit marks: Bitmap) -> I
       }
     }
 
-    if depth > 0 {
-      depth -= 1
-      object = @stack[depth]
-    } else {
-      object = @backlog.pop() else return live_bytes
+    while entered - scanned < ring_size {
+      object = if depth > 0 {
+        depth -= 1
+        @stack[depth]
+      } else {
+        @backlog.pop() else break
+      }
+
+      heap.memory.prefetch(object)
+      ring[entered & (ring_size - 1)] = object
+      entered += 1
     }
   }
+
+  live_bytes
 }

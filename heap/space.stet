@@ -5,6 +5,7 @@
 // Sweeping a block wipes its unmarked slots, and only then may they be handed out. An object that's
 // too large for any slot gets a run of whole blocks.
 
+import hint
 import ./bitmap { Bitmap, lowest_address }
 import ./sizes { SizeClass, block_size, class_count, max_slot_size, words_per_block }
 
@@ -30,7 +31,7 @@ type Block { contents: Contents = :empty, next: u32? = none }
 // `free_bits` has the slots of that word that are left.
 type Pool {
   free_bits: u64 = 0,
-  word: Size = 0,
+  word: u32 = 0,
   words_left: Size = 0,
   // The blocks that it goes to next. Each has at least one unused slot.
   first_swept: u32? = none,
@@ -80,7 +81,7 @@ pub fn Space.missing_blocks(self, size: Size) -> Size {
 
 // Returns the address of `size` bytes of zeros, or none if there's no room. The first
 // `header_size` of them count as overhead.
-pub fn Space.allocate(edit self, size: Size, header_size: Size) -> u32? {
+pub inline fn Space.allocate(edit self, size: Size, header_size: Size) -> u32? {
   if size > max_slot_size { return @allocate_large(size, header_size) }
 
   class = sizes.class_for(size)
@@ -94,6 +95,7 @@ pub fn Space.allocate(edit self, size: Size, header_size: Size) -> u32? {
 }
 
 fn Space.allocate_large(edit self, size: Size, header_size: Size) -> u32? {
+  hint.no_inline()
   count = size.ceil_div(block_size)
   address = u32(try @take_run(count) * block_size)
   for edit block in @blocks[address / block_size..][..count] { block.contents = :part_of(address) }
@@ -110,13 +112,14 @@ fn Space.occupy(edit self, address: u32, slot_size: Int, field_size: Int) {
 
 // Moves a pool on to the next word that has a free slot, and returns whether there was one.
 fn Space.refill(edit self, class: SizeClass) -> Bool {
+  hint.no_inline()
   while @pools[class].free_bits == 0 {
     if @pools[class].words_left > 0 {
       @pools[class].word += 1
       @pools[class].words_left -= 1
     } else {
       block = @next_block(class) else return false
-      @pools[class].word = block * words_per_block
+      @pools[class].word = u32(block * words_per_block)
       @pools[class].words_left = words_per_block - 1
     }
 
