@@ -74,6 +74,8 @@ pub type Heap {
   used_after_collection: Size = 0,
   collections: Size = 0,
 }
+  // The heap is never larger than its limit.
+  claim @space.block_count() <= @max_blocks
 
 pub fn Heap.new(options: Options = Options {}) -> Heap {
   marker = Marker.new(options.mark_stack_size)
@@ -209,6 +211,8 @@ fn Heap.collect_keeping(edit self, kept: [Ref?]) {
 
 // Collects or grows for a request that the space has just refused, and then allocates it.
 fn Heap.make_room(edit self, size: Size, kept: [Ref?]) -> u32 fails OutOfMemory {
+  proved require not @space.has_unswept_for(size)
+
   hint.no_inline()
   if @should_grow and @grow_for(size) is some(address) { return address }
 
@@ -220,12 +224,16 @@ fn Heap.make_room(edit self, size: Size, kept: [Ref?]) -> u32 fails OutOfMemory 
 
 // Grows the heap and allocates in the new part, or does nothing if the limit is too low for that.
 fn Heap.grow_for(edit self, size: Size) -> u32? {
+  proved require not @space.has_unswept_for(size)
+
   @grow(try growth.blocks_to_add(@space.block_count(), @space.missing_blocks(size), @max_blocks))
   @should_grow = false
   @space.allocate(size, header_size) else panic("the heap has grown by enough")
 }
 
 fn Heap.grow(edit self, blocks: Size) {
+  require @space.block_count() + blocks <= @max_blocks
+
   @space.grow(blocks)
   @marker.cover(@space.block_count())
 }

@@ -79,9 +79,16 @@ pub fn Space.missing_blocks(self, size: Size) -> Size {
   count - (last.size - last_used - 1)
 }
 
+// Says whether a block is queued to be swept for objects of this size.
+pub spec fn Space.has_unswept_for(self, size: Size) -> Bool {
+  1 <= size <= max_slot_size and @pools[sizes.class_for(size)].first_unswept is not none
+}
+
 // Returns the address of `size` bytes of zeros, or none if there's no room. The first
 // `header_size` of them count as overhead.
 pub inline fn Space.allocate(edit self, size: Size, header_size: Size) -> u32? {
+  claim if result is none { not @has_unswept_for(size) }
+
   if size > max_slot_size { return @allocate_large(size, header_size) }
 
   class = sizes.class_for(size)
@@ -112,6 +119,8 @@ fn Space.occupy(edit self, address: u32, slot_size: Int, field_size: Int) {
 
 // Moves a pool on to the next word that has a free slot, and returns whether there was one.
 fn Space.refill(edit self, class: SizeClass) -> Bool {
+  claim result or @pools[class].first_unswept is none
+
   hint.no_inline()
   while @pools[class].free_bits == 0 {
     if @pools[class].words_left > 0 {
