@@ -76,6 +76,8 @@ pub type Heap {
 }
   // The heap is never larger than its limit.
   claim @space.block_count() <= @max_blocks
+  // Each of its bytes is counted once.
+  claim @space.adds_up()
 
 pub fn Heap.new(options: Options = Options {}) -> Heap {
   marker = Marker.new(options.mark_stack_size)
@@ -95,12 +97,8 @@ pub fn Heap.declare(edit self, shape: Shape) -> Layout {
 //
 // This is the only call besides `collect` that may collect. It keeps the given references alive,
 // but any other Ref that's needed afterward has to be reachable from a root.
-pub inline fn Heap.allocate(
-  edit self,
-  layout: Layout,
-  references: [Ref?] = [],
-  length: Size = 0,
-) -> Ref fails OutOfMemory {
+pub fn Heap.allocate(edit self, layout: Layout, references: [Ref?] = [], length: Size = 0) -> Ref
+    fails OutOfMemory {
   shape = @shapes[layout.number]
   if length > 0 and not shape.has_items() { panic("this layout has no items, so it has no length") }
   for target in references {
@@ -180,6 +178,9 @@ pub fn Heap.sweep_all(edit self) {
 }
 
 pub fn Heap.stats(self) -> Stats {
+  claim result.size
+    == result.bytes.live + result.bytes.free + result.bytes.overhead + result.bytes.unswept
+
   Stats {
     size: @space.memory.size,
     bytes: @space.usage,

@@ -51,6 +51,13 @@ pub type Space {
   search_starts: List<u32> = [],
 }
 
+// Says whether every byte of the memory is counted once.
+pub spec fn Space.adds_up(self) -> Bool {
+  total(@usage) == @memory.size and @memory.size == @blocks.size * block_size
+}
+
+spec fn total(usage: Usage) -> Int { usage.live + usage.free + usage.overhead + usage.unswept }
+
 pub fn Space.new() -> Space { Space {} }
 
 pub fn Space.block_count(self) -> Size { @blocks.size }
@@ -191,7 +198,11 @@ pub fn Space.remark(edit self, mark: fn([u8], edit Bitmap) -> Int) {
   @usage = Usage {}
 
   // In reverse, so that each list starts at its lowest block.
-  for block in reverse 0..@blocks.size { @classify(block) }
+  for block in reverse 0..@blocks.size {
+    invariant total(@usage) == (@blocks.size - block) * block_size
+
+    @classify(block)
+  }
 
   // So far, the whole of each marked slot or run has been counted as overhead.
   @usage.overhead -= live
