@@ -11,12 +11,11 @@ import ./heap/roots { Roots }
 import ./heap/sizes
 import ./heap/space { Space }
 
-pub type Count = objects.Count
-
 // The heap is measured in blocks of this many bytes.
 pub const block_size = sizes.block_size
 
 pub type BlockCount = Int where 0 <= it <= sizes.max_block_count
+pub type Count = objects.Count
 pub type Shape = objects.Shape
 pub type Usage = space.Usage
 
@@ -24,7 +23,7 @@ pub data Options {
   initial_blocks: BlockCount = 1,
   // The default is all that 32-bit addresses can reach, which is 4 GiB.
   max_blocks: BlockCount = sizes.max_block_count,
-  // How many objects the marker's work stack holds. Any size gives the same results.
+  // How many objects the marker's work stack holds. Any size finds the same objects.
   mark_stack_size: Size = 1024,
 } where initial_blocks <= max_blocks
 
@@ -42,7 +41,7 @@ Ref is Equal
 // passed to `remove_root`. It can't be copied, so it can't be used after that.
 pub unique type Root { index: u32 }
 
-// There's no room for the object, even after a collection and with the heap at `max_blocks`.
+// There's no room for the object, even if the heap collects and then grows to `max_blocks`.
 pub data OutOfMemory {}
 
 OutOfMemory is Shown {
@@ -193,6 +192,9 @@ pub fn Heap.stats(self) -> Stats {
 }
 
 fn Heap.collect_keeping(edit self, kept: [Ref?]) {
+  claim never allocates
+  claim @space.memory == old @space.memory
+
   @space.remark((memory, edit marks) => {
     heap = Objects { memory, shapes: @shapes }
     var live = 0
