@@ -24,6 +24,9 @@ const slot_sizes: [u16; class_count] = [
   680, 816, 1024, 1360, 2048,
 ]
 
+// The sizes rise, so the first that holds an object is the smallest.
+claim every class in 1..class_count { slot_sizes[class - 1] < slot_sizes[class] }
+
 const class_by_granules: List<SizeClass> = List.filled_by(max_slot_size / granule_size + 1, n => {
   SizeClass(slot_sizes.count(size => size < n * granule_size))
 })
