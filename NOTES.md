@@ -14,3 +14,13 @@
 5. After a full sweep, live, free and overhead bytes add up to the heap's size.
 6. Collecting takes no extra memory, whatever the shape of my data.
 7. A new object is blank, and overlaps no other.
+
+## Other rules
+- `should_grow` is true if the last collection's survivors, with their overhead and the table of roots, came to more than half of the heap. It's also true if an allocation forced that collection before a quarter of the heap had been allocated since the one before. Growing clears it, and it can stay true at the limit.
+- When an allocation finds no room, the heap grows if `should_grow` is true. Otherwise it collects, and grows only if there's still no room.
+- The heap grows by half, or by what the request needs if that's more, but not past its limit. It doesn't grow for a request that then wouldn't fit, and it never shrinks.
+- An object counts as live, and may be used, until a collection finds that it's unreachable.
+- A large object needs its blocks in a row, so it can be refused while that many empty blocks are scattered.
+- A `Root` that's dropped without `remove_root` keeps its object for good.
+- These are a caller's mistakes, and panic: an index outside an object's references, more initial references than it has, a length for a layout without items, and `initial_blocks` above `max_blocks`.
+- A `Ref`, `Layout` or `Root` from another heap isn't always noticed. It may stand for one of this heap's own.
