@@ -3,7 +3,6 @@
 
 pub module
 
-import hint
 import ./heap/growth
 import ./heap/marker { Marker }
 import ./heap/objects { Header, Objects, header_size }
@@ -216,7 +215,6 @@ fn Heap.collect_keeping(edit self, kept: [Ref?]) {
 fn Heap.make_room(edit self, size: Size, kept: [Ref?]) -> u32 fails OutOfMemory {
   proved require not @space.has_unswept_for(size)
 
-  hint.no_inline()
   if @should_grow and @grow_for(size) is some(address) { return address }
 
   allocated = @space.used_bytes() - @used_after_collection + size

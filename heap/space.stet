@@ -5,7 +5,6 @@
 // Sweeping a block wipes its unmarked slots, and only then may they be handed out. An object that's
 // too large for any slot gets a run of whole blocks.
 
-import hint
 import ./bitmap { Bitmap, lowest_address }
 import ./sizes { SizeClass, block_size, class_count, max_slot_size, words_per_block }
 
@@ -109,7 +108,6 @@ pub inline fn Space.allocate(edit self, size: Size, header_size: Size) -> u32? {
 }
 
 fn Space.allocate_large(edit self, size: Size, header_size: Size) -> u32? {
-  hint.no_inline()
   count = size.ceil_div(block_size)
   address = u32(try @take_run(count) * block_size)
   for edit block in @blocks[address / block_size..][..count] { block.contents = :part_of(address) }
@@ -128,7 +126,6 @@ fn Space.occupy(edit self, address: u32, slot_size: Int, field_size: Int) {
 fn Space.refill(edit self, class: SizeClass) -> Bool {
   claim result or @pools[class].first_unswept is none
 
-  hint.no_inline()
   while @pools[class].free_bits == 0 {
     if @pools[class].words_left > 0 {
       @pools[class].word += 1
