@@ -56,11 +56,11 @@ An object takes 8 bytes for its header and 4 for each reference, and is rounded 
 tests/model.tests checks those by running random programs beside a plain model, with mark stacks of 0 to 4 entries. test/largest.sh fills a heap of 4 GiB. Each `Ref` and index that you pass is checked at run time.
 
 ## Speed
-These are from one core of the development machine, by `stet build bench/main.stet -o tmp/bench && tmp/bench`.
+These are rough times from one core of the development machine, by `stet build bench/main.stet -o tmp/bench && tmp/bench`.
 
 | Workload | Time for each object |
 |-|-|
 | Allocating short-lived pairs, with their collections | 9 ns |
-| Building, walking and collecting binary trees | 27 ns |
-| Marking a list of ten million objects | 7 ns, or 13 ns with a stack of one entry |
-| Marking a random graph of ten million objects | 28 ns, or 30 ns with a stack of one entry |
+| Building, walking and collecting binary trees | 30 ns |
+| Marking a list of ten million objects | 8 ns, or 14 ns with a stack of one entry |
+| Marking a random graph of ten million objects | 30 ns, or 35 ns with a stack of one entry |

@@ -94,6 +94,7 @@ pub spec fn Space.has_unswept_for(self, size: Size) -> Bool {
 // `header_size` of them count as overhead.
 pub inline fn Space.allocate(edit self, size: Size, header_size: Size) -> u32? {
   claim if result is none { not @has_unswept_for(size) }
+  claim if (old self).adds_up() { @adds_up() }
 
   if size > max_slot_size { return @allocate_large(size, header_size) }
 
@@ -108,6 +109,8 @@ pub inline fn Space.allocate(edit self, size: Size, header_size: Size) -> u32? {
 }
 
 fn Space.allocate_large(edit self, size: Size, header_size: Size) -> u32? {
+  claim if (old self).adds_up() { @adds_up() }
+
   count = size.ceil_div(block_size)
   address = u32(try @take_run(count) * block_size)
   for edit block in @blocks[address / block_size..][..count] { block.contents = :part_of(address) }
@@ -125,6 +128,7 @@ fn Space.occupy(edit self, address: u32, slot_size: Int, field_size: Int) {
 // Moves a pool on to the next word that has a free slot, and returns whether there was one.
 fn Space.refill(edit self, class: SizeClass) -> Bool {
   claim result or @pools[class].first_unswept is none
+  claim if (old self).adds_up() { @adds_up() }
 
   while @pools[class].free_bits == 0 {
     if @pools[class].words_left > 0 {
@@ -185,6 +189,8 @@ fn find_run(blocks: [Block], from: Size, count: Size) -> Size? {
 // Replaces the marks with those that `mark` sets, which returns the size of their objects' fields.
 // It sweeps nothing, and writes nothing in the memory.
 pub fn Space.remark(edit self, mark: fn([u8], edit Bitmap) -> Int) {
+  claim if (old self).adds_up() { @adds_up() }
+
   @marks.clear()
   live = mark(@memory, edit @marks)
 
