@@ -6,6 +6,7 @@ import sim
 import tasks
 
 const dangling = "this Ref's object has been collected, or is in another heap"
+const foreign = "this Root is from another heap"
 
 table Mistake        | message: Str {
   negative_index     | "the object has no reference at this index"
@@ -16,6 +17,15 @@ table Mistake        | message: Str {
   dangling_stored    | dangling
   dangling_given     | dangling
   dangling_rooted    | dangling
+  dangling_new_root  | dangling
+  dangling_read      | dangling
+  dangling_set       | dangling
+  dangling_layout    | dangling
+  dangling_length    | dangling
+  dangling_count     | dangling
+  foreign_root_read  | foreign
+  foreign_root_set   | foreign
+  foreign_root_gone  | foreign
 }
 
 fn make(mistake: Mistake) {
@@ -25,6 +35,13 @@ fn make(mistake: Mistake) {
   root = heap.add_root(object)
   collected = heap.allocate(pair)
   heap.collect()
+
+  // This has the same index as a root that the heap no longer has.
+  heap.remove_root(heap.add_root(none))
+  var other = Heap.new()
+  _ = other.add_root(none)
+  foreign_root = other.add_root(none)
+
   match mistake {
     :negative_index => _ = heap.get(object, -1)
     :index_past_the_end => heap.set(object, 2, none)
@@ -34,6 +51,15 @@ fn make(mistake: Mistake) {
     :dangling_stored => heap.set(object, 0, collected)
     :dangling_given => _ = heap.allocate(pair, [collected])
     :dangling_rooted => heap.set_root(root, collected)
+    :dangling_new_root => _ = heap.add_root(collected)
+    :dangling_read => _ = heap.get(collected, 0)
+    :dangling_set => heap.set(collected, 0, object)
+    :dangling_layout => _ = heap.layout(collected)
+    :dangling_length => _ = heap.length(collected)
+    :dangling_count => _ = heap.reference_count(collected)
+    :foreign_root_read => _ = heap.get_root(foreign_root)
+    :foreign_root_set => heap.set_root(foreign_root, object)
+    :foreign_root_gone => heap.remove_root(foreign_root)
   }
 }
 

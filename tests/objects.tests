@@ -38,6 +38,20 @@ test "two layouts of one shape can be told apart" {
   expect heap.layout(heap.allocate(yes)) == yes and heap.layout(heap.allocate(no)) == no
 }
 
+test "an object keeps its layout and length, when those need more than 16 bits" {
+  var heap = Heap.new()
+  layouts = List.filled_by(70_000, number => {
+    heap.declare(Shape { references: number % 7, bytes_per_item: 1 })
+  })
+
+  number = each(255, 256, 65_535, 65_536, 69_999)
+  object = heap.allocate(layouts[number], length: 70_000)
+  _ = heap.add_root(object)
+  heap.collect()
+  expect heap.layout(object) == layouts[number] and heap.length(object) == 70_000
+  expect heap.reference_count(object) == number % 7 and heap.bytes(object).size == 70_000
+}
+
 test "a length that no heap could hold is refused" {
   var heap = Heap.new(Options { initial_blocks: 1 })
   layout = heap.declare(each(Shape { bytes_per_item: 1 }, Shape { references_per_item: 1 << 32 }))
