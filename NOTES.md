@@ -16,8 +16,8 @@
 7. A new object is blank, and overlaps no other.
 
 ## Other rules
-- `should_grow` is true if the last collection's survivors, with their overhead and the table of roots, came to more than half of the heap. It's also true if an allocation forced that collection before a quarter of the heap had been allocated since the one before. Growing clears it, and it can stay true at the limit.
-- When an allocation finds no room, the heap grows if `should_grow` is true. Otherwise it collects, and grows only if there's still no room.
+- `should_grow` is true if the last collection's survivors, with their overhead and the table of roots, came to more than half of the heap. That table counts as 8 bytes for each root that there has been at once. It's also true if an allocation forced that collection before a quarter of the heap had been allocated since the one before, counting overhead and the new object. Growing clears it, and it can stay true at the limit.
+- When an allocation finds no room, the heap grows if `should_grow` is true and its limit leaves room for the object. Otherwise it collects, and grows only if there's still no room.
 - The heap grows by half, or by what the request needs if that's more, but not past its limit. It doesn't grow for a request that then wouldn't fit, and it never shrinks.
 - An object counts as live, and may be used, until a collection finds that it's unreachable.
 - A large object needs its blocks in a row, so it can be refused while that many empty blocks are scattered.

@@ -87,3 +87,31 @@ test "many roots don't cause a collection for every block that's allocated" {
   for _ in 0..200 { _ = heap.allocate(string, length: 4000) }
   expect heap.stats().collections <= 15
 }
+
+test "a heap should grow once its survivors and roots come to more than half of it" {
+  var heap = Heap.new()
+  _ = heap.add_root(heap.allocate(heap.declare(string_shape), length: 1024 - 8))
+  for _ in 1..128 { _ = heap.add_root(none) }
+  heap.collect()
+  expect not heap.stats().should_grow
+
+  _ = heap.add_root(none)
+  heap.collect()
+  expect heap.stats().should_grow
+}
+
+test "a heap should grow if it has to collect before a quarter of it has been allocated" {
+  // Three blocks have one small survivor each, and the fourth is empty.
+  var heap = Heap.new(Options { initial_blocks: 4 })
+  string = heap.declare(string_shape)
+  for length in [8, 24, 56] { _ = heap.add_root(heap.allocate(string, length: length)) }
+  heap.collect()
+
+  // This takes the empty block, so an object of another size has to collect. That object brings
+  // what's been allocated to a quarter of the heap, or to one byte less.
+  _ = heap.allocate(string, length: 1024 - 8)
+  shortfall = each(0, 1)
+  _ = heap.allocate(string, length: 3072 - 8 - shortfall)
+  expect heap.stats().collections == 2 and heap.stats().size == 4 * block_size
+  expect heap.stats().should_grow == (shortfall == 1)
+}

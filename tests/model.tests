@@ -39,6 +39,11 @@ type World {
   roots: List<Root> = [],
   root_targets: List<Ref?> = [],
   objects: Map<Ref, Object> = Map(),
+  // The heap's table has an entry for each root that there has ever been at once.
+  most_roots: Int = 0,
+  used_after_collection: Int = 0,
+  should_grow: Bool = false,
+  collections: Int = 0,
 }
 
 // Returns none or any object, even an unreachable one, which may be used until it's collected.
@@ -71,6 +76,13 @@ fn World.occupants(self, heap_size: Int) -> List<List<Int>> {
   blocks
 }
 
+// Returns the bytes of the objects' slots, and of the ends of their blocks that no slot fits.
+fn World.used_bytes(self, heap_size: Int) -> Int {
+  tails = @occupants(heap_size)
+    .sum(sizes => if sizes is [size, ..] and size < block { block % size } else { 0 })
+  tails + @objects.values().sum(object => object.slot_size())
+}
+
 fn World.has_room(self, slot_size: Int, heap_size: Int) -> Bool {
   var empty_run = 0
   for sizes in @occupants(heap_size) {
@@ -80,6 +92,33 @@ fn World.has_room(self, slot_size: Int, heap_size: Int) -> Bool {
   }
 
   false
+}
+
+fn World.follow_collection(edit self, kept: [Ref?], heap_size: Int) {
+  @forget_unreachable(kept)
+  @collections += 1
+  @used_after_collection = @used_bytes(heap_size)
+  @should_grow = 2 * (@used_after_collection + 8 * @most_roots) > heap_size
+}
+
+// Decides whether an allocation collects and grows, and returns the size that the heap should have
+// afterward, or none if the object should be refused.
+fn World.make_room(edit self, object: Object, kept: [Ref?], heap_size: Int) -> Int? {
+  slot_size = object.slot_size()
+  limit = @max_blocks * block
+  if @has_room(slot_size, heap_size) { return heap_size }
+  if not (@should_grow and @has_room(slot_size, limit)) {
+    allocated = @used_bytes(heap_size) - @used_after_collection + 8 + object.field_size()
+    @follow_collection(kept, heap_size)
+    if 4 * allocated < heap_size { @should_grow = true }
+    if @has_room(slot_size, heap_size) { return heap_size }
+    if not @has_room(slot_size, limit) { return none }
+  }
+
+  @should_grow = false
+  var grown = min((heap_size * 3 / 2).round_up(block), limit)
+  while not @has_room(slot_size, grown) { grown += block }
+  grown
 }
 
 fn World.allocate(edit self) {
@@ -98,15 +137,16 @@ fn World.allocate(edit self) {
   for index, target in given { object.references[index] = target }
 
   before = @heap.stats()
+  expected_size = @make_room(object, given, before.size)
   ref = @heap.allocate(object.layout, given, length) catch _ {
-    @forget_unreachable(given)
+    expect expected_size is none
     expect not @has_room(object.slot_size(), @max_blocks * block)
     expect @heap.stats().size == before.size
     return
   }
 
   after = @heap.stats()
-  if after.collections > before.collections { @forget_unreachable(given) }
+  expect expected_size == after.size
   @check_allocation(before, after, ref, object.slot_size())
   expect @heap.length(ref) == length
   @check_object(ref, object)
@@ -147,17 +187,13 @@ fn World.check_object(self, ref: Ref, object: Object) {
 fn World.check_stats(self) {
   stats = @heap.stats()
   blocks = @occupants(stats.size)
-  var live = 0, taken = 0
-  for _, object in @objects {
-    live += object.field_size()
-    taken += object.slot_size()
-  }
-
-  tails = blocks.sum(sizes => if sizes is [size, ..] and size < block { block % size } else { 0 })
+  live = @objects.values().sum(object => object.field_size())
+  used = @used_bytes(stats.size)
   expect stats.size <= @max_blocks * block
   expect stats.empty_blocks == blocks.count(sizes => sizes.is_empty())
-  expect stats.bytes.live == live and stats.bytes.overhead == taken - live + tails
-  expect stats.bytes.free + stats.bytes.unswept == stats.size - taken - tails
+  expect stats.bytes.live == live and stats.bytes.overhead == used - live
+  expect stats.bytes.free + stats.bytes.unswept == stats.size - used
+  expect stats.should_grow == @should_grow and stats.collections == @collections
 }
 
 fn World.link(edit self) {
@@ -176,6 +212,7 @@ fn World.change_roots(edit self) {
   if index >= @roots.size {
     @roots.push(@heap.add_root(target))
     @root_targets.push(target)
+    @most_roots = max(@most_roots, @roots.size)
   } else if @rng.chance(0.5) {
     @heap.set_root(@roots[index], target)
     @root_targets[index] = target
@@ -188,7 +225,7 @@ fn World.change_roots(edit self) {
 fn World.collect(edit self) {
   known = @objects.keys()
   @heap.collect()
-  @forget_unreachable([])
+  @follow_collection([], @heap.stats().size)
   for ref in known { expect @heap.has(ref) == @objects.has(ref) }
   for ref, object in @objects { @check_object(ref, object) }
 
