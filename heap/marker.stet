@@ -6,7 +6,9 @@
 
 import ./backlog { Backlog }
 import ./bitmap { Bitmap }
-import ./objects { Objects, reference_size }
+import ./graph { is_closed, is_scanned, reaches }
+import ./objects { Objects, reference_size, word_at }
+import ./sizes { granule_size }
 
 // How many objects are fetched ahead of the one being scanned. It has to be a power of two.
 const ring_size = 16
@@ -17,6 +19,7 @@ pub type Marker {
   // How many times an object has found the stack full.
   pub readonly overflows: Size = 0,
 }
+  claim @backlog.waiting.is_empty()
 
 pub fn Marker.new(stack_size: Size) -> Marker { Marker { stack: List.filled(stack_size, 0) } }
 
@@ -25,20 +28,55 @@ pub fn Marker.cover(edit self, block_count: Size) { @backlog.cover(block_count) 
 
 // Marks what `root` reaches, and returns the size of the fields of the objects that it marked.
 pub fn Marker.mark(edit self, root: u32, heap: Objects, edit marks: Bitmap) -> Int {
+  // The marks are those of earlier calls, and the references that it will follow are sound.
+  spec is_ready = is_closed(heap, old marks) and every address: Int {
+    if reaches(heap, root, address) { address % granule_size == 0 }
+  }
+
+  // It adds all that the root reaches and nothing else, whatever the size of the stack.
+  claim if is_ready {
+    is_closed(heap, marks) and every address: Int {
+      marks.contains(address) == ((old marks).contains(address) or reaches(heap, root, address))
+    }
+  }
+
   claim never allocates
 
-  if marks.has(root) { return 0 }
+  proof graph.reaches_itself(heap, root)
+  if marks.has(root) {
+    proof if is_ready { graph.stays_inside(heap, marks, root) }
+    return 0
+  }
+
   marks.add(root)
 
   // Objects pass through this ring on their way to be scanned, so that their cache misses overlap.
   var ring = [root; ring_size], entered = 1, scanned = 0
   var depth = 0, live_bytes = 0
   while scanned < entered {
-    fields = heap.fields(ring[scanned & (ring_size - 1)])
+    spec work = @work(ring, scanned, entered, depth)
+
+    invariant 0 <= scanned <= entered <= scanned + ring_size and 0 <= depth <= @stack.size
+    invariant entered > scanned or (depth == 0 and @backlog.waiting.is_empty())
+    invariant if is_ready { has_only_added(heap, root, old marks, marks) }
+    invariant if is_ready { is_tracked(heap, root, marks, work, none) }
+
+    source = ring[scanned & (ring_size - 1)]
+    fields = heap.fields(source)
     scanned += 1
     live_bytes += fields.size()
     for at in fields.start..fields.middle by reference_size {
+      spec rest = @work(ring, scanned, entered, depth)
+
+      invariant 0 <= depth <= @stack.size
+      invariant if is_ready { has_only_added(heap, root, old marks, marks) }
+      invariant if is_ready { is_tracked(heap, root, marks, rest, source) }
+      invariant if is_ready { is_scanned_up_to(heap, marks, source, at) }
+
+      prove heap.has_reference_at(source, at)
       target = objects.read_reference(heap.memory, at) else continue
+      proof if is_ready { graph.follows_reference(heap, root, source, at, target) }
+      prove if is_ready { target % granule_size == 0 }
       if marks.has(target) { continue }
       marks.add(target)
       if depth < @stack.size {
@@ -51,6 +89,11 @@ pub fn Marker.mark(edit self, root: u32, heap: Objects, edit marks: Bitmap) -> I
     }
 
     while entered - scanned < ring_size {
+      spec rest = @work(ring, scanned, entered, depth)
+
+      invariant 0 <= scanned <= entered <= scanned + ring_size and 0 <= depth <= @stack.size
+      invariant if is_ready { is_tracked(heap, root, marks, rest, none) }
+
       object = if depth > 0 {
         depth -= 1
         @stack[depth]
@@ -59,10 +102,76 @@ pub fn Marker.mark(edit self, root: u32, heap: Objects, edit marks: Bitmap) -> I
       }
 
       heap.memory.prefetch(object)
+      proof enters_ring(ring, scanned, entered, object)
       ring[entered & (ring_size - 1)] = object
       entered += 1
     }
   }
 
+  proof if is_ready { graph.stays_inside(heap, marks, root) }
   live_bytes
+}
+
+// The three places where an object can wait to be scanned.
+spec data Work {
+  ring: List<u32>,
+  scanned: Int,
+  entered: Int,
+  stack: List<u32>,
+  depth: Int,
+  backlog: Bitmap,
+}
+
+inline spec fn Marker.work(self, ring: [u32], scanned: Int, entered: Int, depth: Int) -> Work {
+  Work { ring, scanned, entered, stack: @stack, depth, backlog: @backlog.waiting }
+}
+
+spec fn Work.has(self, address: Int) -> Bool {
+  is_in_ring(@ring, @scanned, @entered, address)
+    or (any i in 0..min(@depth, @stack.size) { @stack[i] == address })
+    or @backlog.contains(address)
+}
+
+spec fn is_in_ring(ring: [u32], scanned: Int, entered: Int, address: Int) -> Bool {
+  any n in scanned..entered {
+    ring.get(n % ring_size) is some(object) and object == address
+  }
+}
+
+proof fn enters_ring(ring: [u32], scanned: Int, entered: Int, object: u32) {
+  require ring.size == ring_size, 0 <= scanned <= entered < scanned + ring_size
+  claim every address: Int {
+    is_in_ring(ring.with_item_at(entered % ring_size, object), scanned, entered + 1, address)
+      == (address == object or is_in_ring(ring, scanned, entered, address))
+  }
+}
+
+// Only reachable objects wait, and each marked one is waiting, being scanned or done.
+spec fn is_tracked(heap: Objects, root: Int, marks: Bitmap, work: Work, scanning: u32?) -> Bool {
+  every address: Int {
+    if work.has(address) {
+      reaches(heap, root, address)
+    } else {
+      not marks.contains(address) or scanning == address or is_scanned(heap, marks, address)
+    }
+  }
+}
+
+// No mark has been lost, and each new one is of an object that the root reaches.
+spec fn has_only_added(heap: Objects, root: Int, before: Bitmap, marks: Bitmap) -> Bool {
+  marks.contains(root) and every address: Int {
+    if before.contains(address) {
+      marks.contains(address)
+    } else {
+      not marks.contains(address) or reaches(heap, root, address)
+    }
+  }
+}
+
+spec fn is_scanned_up_to(heap: Objects, marks: Bitmap, address: Int, end: Int) -> Bool {
+  every at in address..end {
+    if heap.has_reference_at(address, at) and word_at(heap.memory, at) > 0 {
+      marks.contains(word_at(heap.memory, at) - 1)
+    }
+  }
 }

@@ -32,6 +32,8 @@ pub fn object_size(shape: Shape, length: Size) -> Count? {
 pub data Header { layout: u32, length: u32 }
 
 pub fn read_header(memory: [u8], address: u32) -> Header {
+  claim result.layout == word_at(memory, address) and result.length == word_at(memory, address + 4)
+
   word = memory.load_le64(address)
   Header { layout: u32.wrap(word), length: u32(word >> 32) }
 }
@@ -49,6 +51,9 @@ pub data Fields { start: Int, middle: Int, end: Int }
 pub data Objects { memory: [u8], shapes: [Shape] }
 
 pub inline fn Objects.fields(self, address: u32) -> Fields {
+  claim result.start == address + header_size
+  claim result.middle == @middle_of(address) and result.end == @end_of(address)
+
   header = read_header(@memory, address)
   shape = @shapes[header.layout]
   start = Int(address) + header_size
@@ -67,10 +72,60 @@ pub fn Fields.reference_at(self, index: Int) -> Int {
 }
 
 pub fn read_reference(memory: [u8], at: Int) -> u32? {
+  claim if result is some(target) {
+    word_at(memory, at) == target + 1
+  } else {
+    word_at(memory, at) == 0
+  }
+
   stored = memory.load_le32(at)
   if stored == 0 { none } else { stored - 1 }
 }
 
 pub fn write_reference(edit memory: [u8], at: Int, target: u32?) {
   memory.store_le32(at, if target is some(address) { address + 1 } else { 0 })
+}
+
+// The claims about objects are written in these terms.
+
+// The 32 bits that are stored here, or 0 outside the memory.
+pub spec fn word_at(memory: [u8], at: Int) -> Int {
+  opaque
+
+  claim 0 <= result < 1 << 32
+
+  if 0 <= at <= memory.size - 4 { Int(memory.load_le32(at)) } else { 0 }
+}
+
+// Where an object's references end, and its bytes start.
+pub spec fn Objects.middle_of(self, address: Int) -> Int {
+  opaque
+
+  claim result >= address + header_size and (result - address) % reference_size == 0
+
+  shape = @shapes.get(word_at(@memory, address)) else Shape {}
+  count = shape.references + shape.references_per_item * word_at(@memory, address + 4)
+  address + header_size + count * reference_size
+}
+
+pub spec fn Objects.end_of(self, address: Int) -> Int {
+  opaque
+
+  claim result >= @middle_of(address)
+
+  shape = @shapes.get(word_at(@memory, address)) else Shape {}
+  @middle_of(address) + shape.bytes + shape.bytes_per_item * word_at(@memory, address + 4)
+}
+
+// Says whether one of an object's references is stored at this position.
+pub spec fn Objects.has_reference_at(self, address: Int, at: Int) -> Bool {
+  address + header_size <= at < @middle_of(address) and (at - address) % reference_size == 0
+}
+
+pub spec fn Objects.refers_to(self, from: Int, to: Int) -> Bool {
+  opaque
+
+  to >= 0 and any at in from..@middle_of(from) {
+    @has_reference_at(from, at) and word_at(@memory, at) == to + 1
+  }
 }

@@ -1,0 +1,78 @@
+// What it means for an object to be reachable. Nothing here runs.
+
+import ./bitmap { Bitmap }
+import ./objects { Objects, word_at }
+
+spec data Steps { count: Int }
+
+// Says whether some chain of references, which may be empty, leads from one object to another.
+pub spec fn reaches(heap: Objects, from: Int, to: Int) -> Bool {
+  opaque
+
+  any steps: Steps { reaches_in(heap, from, to, steps.count) }
+}
+
+spec fn reaches_in(heap: Objects, from: Int, to: Int, steps: Int) -> Bool {
+  if steps <= 0 { return from == to }
+  any last: Int {
+    reaches_in(heap, from, last, steps - 1) and heap.refers_to(last, to)
+  }
+}
+
+// Says whether everything that an object refers to is marked.
+pub spec fn is_scanned(heap: Objects, marks: Bitmap, address: Int) -> Bool {
+  every target: Int {
+    if heap.refers_to(address, target) { marks.contains(target) }
+  }
+}
+
+// Says whether no reference leads out of the marked objects.
+pub spec fn is_closed(heap: Objects, marks: Bitmap) -> Bool {
+  every address: Int {
+    if marks.contains(address) { is_scanned(heap, marks, address) }
+  }
+}
+
+pub proof fn reaches_itself(heap: Objects, address: Int) {
+  claim reaches(heap, address, address)
+
+  prove reaches_in(heap, address, address, Steps { count: 0 }.count)
+}
+
+pub proof fn follows_reference(heap: Objects, from: Int, last: u32, at: Int, to: u32) {
+  require reaches(heap, from, last), heap.has_reference_at(last, at)
+  require word_at(heap.memory, at) == to + 1
+  claim reaches(heap, from, to)
+
+  prove heap.refers_to(last, to)
+  prove every steps: Steps {
+    if reaches_in(heap, from, last, steps.count) { reaches(heap, from, to) }
+  } by {
+    prove reaches_in(heap, from, to, Steps { count: max(steps.count, 0) + 1 }.count)
+  }
+}
+
+// No chain of references leads out of a closed set.
+pub proof fn stays_inside(heap: Objects, marks: Bitmap, from: Int) {
+  require is_closed(heap, marks), marks.contains(from)
+  claim every to: Int {
+    if reaches(heap, from, to) { marks.contains(to) }
+  }
+
+  prove every steps: Steps {
+    every to: Int {
+      if reaches_in(heap, from, to, steps.count) { marks.contains(to) }
+    }
+  } by {
+    stays_inside_for(heap, marks, from, steps.count)
+  }
+}
+
+proof fn stays_inside_for(heap: Objects, marks: Bitmap, from: Int, steps: Int) {
+  require is_closed(heap, marks), marks.contains(from)
+  claim every to: Int {
+    if reaches_in(heap, from, to, steps) { marks.contains(to) }
+  }
+
+  if steps > 0 { stays_inside_for(heap, marks, from, steps - 1) }
+}
