@@ -76,6 +76,7 @@ pub type Heap {
   claim @space.block_count() <= @max_blocks
   // Each of its bytes is counted once.
   claim @space.adds_up()
+  claim @space.is_linked()
 
 pub fn Heap.new(options: Options = Options {}) -> Heap {
   marker = Marker.new(options.mark_stack_size)
@@ -170,6 +171,7 @@ pub fn Heap.collect(edit self) {
 // Sweeps every block that's still waiting. Allocation never needs this, but afterward no bytes are
 // reported as unswept.
 pub fn Heap.sweep_all(edit self) {
+  claim @stats().unswept_blocks == 0
   claim never allocates
 
   @space.sweep_all()

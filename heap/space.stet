@@ -5,6 +5,8 @@
 // Sweeping a block wipes its unmarked slots, and only then may they be handed out. An object that's
 // too large for any slot gets a run of whole blocks.
 
+part space/queues
+
 import ./bitmap { Bitmap, lowest_address }
 import ./sizes { SizeClass, block_size, class_count, max_slot_size, words_per_block }
 
@@ -25,6 +27,9 @@ type Contents = empty | slots(SizeClass) | part_of(u32)
 
 // `next` links the block into one of its pool's two lists.
 type Block { contents: Contents = :empty, next: u32? = none }
+
+// Which of a pool's lists a block belongs in. Only proofs keep this.
+type Stage = unlisted | unswept(SizeClass) | swept(SizeClass)
 
 // Hands out the slots of one size. It works through a block one word of marks at a time, and
 // `free_bits` has the slots of that word that are left.
@@ -48,6 +53,7 @@ pub type Space {
   // No run of n empty blocks starts below search_starts[n - 1]. This keeps each search from going
   // over the same short gaps again.
   search_starts: List<u32> = [],
+  stages: ProofOnly<List<Stage>> = proof_only([]),
 }
 
 // Says whether every byte of the memory is counted once.
@@ -64,11 +70,14 @@ pub fn Space.block_count(self) -> Size { @blocks.size }
 // Adds empty blocks at the end, so every address keeps its meaning.
 pub fn Space.grow(edit self, count: Size) {
   require @blocks.size + count <= sizes.max_block_count
+  proved require @is_linked()
+  claim @is_linked()
 
   @memory.reserve_exact(count * block_size)
   @memory.grow_by(count * block_size, 0)
   @blocks.grow_by(count, Block {})
   @search_starts.grow_by(count, 0)
+  @stages = proof_only(@stages + range_list(0, count).map(_ => Stage.unlisted))
   @marks.cover(@blocks.size)
   @empty_blocks += count
   @usage.free += count * block_size
@@ -85,14 +94,16 @@ pub fn Space.missing_blocks(self, size: Size) -> Size {
   count - (last.size - last_used - 1)
 }
 
-// Says whether a block is queued to be swept for objects of this size.
+// Says whether a block is waiting to be swept for objects of this size.
 pub spec fn Space.has_unswept_for(self, size: Size) -> Bool {
-  1 <= size <= max_slot_size and @pools[sizes.class_for(size)].first_unswept is not none
+  1 <= size <= max_slot_size and @stages.has(:unswept(sizes.class_for(size)))
 }
 
 // Returns the address of `size` bytes of zeros, or none if there's no room. The first
 // `header_size` of them count as overhead.
 pub inline fn Space.allocate(edit self, size: Size, header_size: Size) -> u32? {
+  proved require @is_linked()
+  claim @is_linked()
   claim if result is none { not @has_unswept_for(size) }
   claim if (old self).adds_up() { @adds_up() }
 
@@ -109,6 +120,8 @@ pub inline fn Space.allocate(edit self, size: Size, header_size: Size) -> u32? {
 }
 
 fn Space.allocate_large(edit self, size: Size, header_size: Size) -> u32? {
+  proved require @is_linked()
+  claim @is_linked()
   claim if (old self).adds_up() { @adds_up() }
 
   count = size.ceil_div(block_size)
@@ -127,10 +140,14 @@ fn Space.occupy(edit self, address: u32, slot_size: Int, field_size: Int) {
 
 // Moves a pool on to the next word that has a free slot, and returns whether there was one.
 fn Space.refill(edit self, class: SizeClass) -> Bool {
+  proved require @is_linked()
+  claim @is_linked()
   claim result or @pools[class].first_unswept is none
   claim if (old self).adds_up() { @adds_up() }
 
   while @pools[class].free_bits == 0 {
+    invariant @is_linked()
+
     if @pools[class].words_left > 0 {
       @pools[class].word += 1
       @pools[class].words_left -= 1
@@ -149,9 +166,15 @@ fn Space.refill(edit self, class: SizeClass) -> Bool {
 
 // Returns a swept block that has a free slot. Empty blocks come last, since any size can use them.
 fn Space.next_block(edit self, class: SizeClass) -> Size? {
+  proved require @is_linked()
+  claim @is_linked()
+  claim if result is none { @pools[class].first_unswept is none }
+  claim if (old self).adds_up() { @adds_up() }
+
   if @pools[class].first_swept is none { _ = @sweep_next(class) }
   block = @pools[class].first_swept else return @start_block(class)
   @pools[class].first_swept = @blocks[block].next
+  @stages = proof_only(@stages.with_item_at(block, :unlisted))
   block
 }
 
@@ -175,7 +198,15 @@ fn Space.take_run(edit self, count: Size) -> Size? {
   first
 }
 
+spec fn is_empty_run(blocks: [Block], first: Int, count: Int) -> Bool {
+  0 <= first
+    and first + count <= blocks.size
+    and every block in first..first + count { blocks[block].contents is :empty }
+}
+
 fn find_run(blocks: [Block], from: Size, count: Size) -> Size? {
+  claim if result is some(first) { is_empty_run(blocks, first, count) }
+
   var first = from
   while first + count <= blocks.size {
     run = blocks[first..first + count]
@@ -189,6 +220,8 @@ fn find_run(blocks: [Block], from: Size, count: Size) -> Size? {
 // Replaces the marks with those that `mark` sets, which returns the size of their objects' fields.
 // It sweeps nothing, and writes nothing in the memory.
 pub fn Space.remark(edit self, mark: fn([u8], edit Bitmap) -> Int) {
+  proved require @is_linked()
+  claim @is_linked()
   claim if (old self).adds_up() { @adds_up() }
 
   @marks.clear()
@@ -199,10 +232,12 @@ pub fn Space.remark(edit self, mark: fn([u8], edit Bitmap) -> Int) {
   @empty_blocks = 0
   @unswept_blocks = 0
   @usage = Usage {}
+  @stages = proof_only(@stages.map(_ => Stage.unlisted))
 
   // In reverse, so that each list starts at its lowest block.
   for block in reverse 0..@blocks.size {
     invariant total(@usage) == (@blocks.size - block) * block_size
+    invariant @is_linked() and @is_listed_from(block)
 
     @classify(block)
   }
@@ -214,6 +249,10 @@ pub fn Space.remark(edit self, mark: fn([u8], edit Bitmap) -> Int) {
 
 // Finds from its marks whether a block is empty, full or waiting to be swept.
 fn Space.classify(edit self, block: Size) {
+  proved require @is_linked() and block < @blocks.size and @is_listed_from(block + 1)
+  claim @is_linked() and @is_listed_from(block)
+  claim total(@usage) == total(old @usage) + block_size
+
   marked = match @blocks[block].contents {
     :empty => 0
     :slots(_) => @marks.count_in_block(block)
@@ -235,23 +274,45 @@ fn Space.classify(edit self, block: Size) {
       if unused > 0 {
         @blocks[block].next = replace(edit @pools[class].first_unswept, u32(block))
         @unswept_blocks += 1
+        @stages = proof_only(@stages.with_item_at(block, :unswept(class)))
       }
     }
   }
 }
 
 pub fn Space.sweep_all(edit self) {
+  proved require @is_linked()
+  claim @is_linked()
+  claim @unswept_blocks == 0
+  claim if (old self).adds_up() { @adds_up() }
+
   for class in 0..class_count {
-    while @sweep_next(SizeClass(class)) {}
+    invariant @is_linked()
+    invariant every done in 0..class { @pools[done].first_unswept is none }
+
+    while @sweep_next(SizeClass(class)) {
+      invariant @is_linked()
+      invariant every done in 0..class { @pools[done].first_unswept is none }
+    }
   }
+
+  prove every stage in @stages { stage is not :unswept(_) }
 }
 
 // Sweeps one block of this size, and returns false if there was none.
 fn Space.sweep_next(edit self, class: SizeClass) -> Bool {
+  proved require @is_linked()
+  claim @is_linked()
+  claim if result { @pools[class].first_swept is not none } else { identical(self, old self) }
+  claim result == (old @pools[class].first_unswept is not none)
+  claim every other: SizeClass { other == class or @pools[other] == old @pools[other] }
+  claim if (old self).adds_up() { @adds_up() }
+
   edit pool = @pools[class]
   block = pool.first_unswept else return false
   pool.first_unswept = @blocks[block].next
   @blocks[block].next = replace(edit pool.first_swept, block)
+  @stages = proof_only(@stages.with_item_at(block, :swept(class)))
 
   freed = wipe_unmarked(edit @memory, @marks, block, class)
   @unswept_blocks -= 1
