@@ -66,9 +66,18 @@ pub fn Bitmap.clear(edit self) {
   @words.fill(0)
 }
 
-pub fn Bitmap.word(self, index: Size) -> u64 { @words[index] }
+pub fn Bitmap.word(self, index: Size) -> u64 {
+  claim result == @bits(index)
+  claim every address: Int {
+    is_in_word(index, result, address) == (@contains(address) and address / word_span == index)
+  }
+
+  @words[index]
+}
 
 pub fn Bitmap.count_in_block(self, block: Size) -> Int {
+  claim result == @count_in_words(block * words_per_block, (block + 1) * words_per_block)
+
   @words.chunk(block, words_per_block).sum(word => word.count_ones())
 }
 
@@ -90,7 +99,69 @@ pub fn Bitmap.first_in_block(self, block: Size) -> u32? {
 
 // Returns the address that the lowest of these bits stands for, in the word with this index.
 pub fn lowest_address(word: Size, bits: u64) -> u32 {
+  claim if bits != 0 {
+    is_in_word(word, bits, result) and every address: Int {
+      is_in_word(word, bits & (bits - 1), address)
+          == (is_in_word(word, bits, address) and address != result)
+        and (address >= result or not is_in_word(word, bits, address))
+    }
+  }
+
   u32(word * word_span + bits.trailing_zeros() * granule_size)
 }
 
 fn bit_of(address: u32) -> u64 { u64(1) << (address / granule_size % 64) }
+
+// Says whether one of these bits stands for the address, in the word with this index.
+pub spec fn is_in_word(word: Int, bits: u64, address: Int) -> Bool {
+  claim if result { bits != 0 }
+
+  0 <= address < max_heap_size
+    and address % granule_size == 0
+    and address / word_span == word
+    and has_bit(bits, address / granule_size % 64)
+}
+
+pub spec fn Bitmap.bits(self, word: Int) -> u64 { @words.get(word) else 0 }
+
+pub spec fn Bitmap.count_in_words(self, from: Int, to: Int) -> Int {
+  decreases to - from
+  claim result >= 0
+  claim if result == 0 {
+    every address: Int {
+      if @contains(address) { not from <= address / word_span < to }
+    }
+  }
+
+  if to <= from { 0 } else { @count_in_words(from, to - 1) + @bits(to - 1).count_ones() }
+}
+
+// If a word has nothing outside a mask, its count says whether it has all of the mask.
+pub proof fn compare_word(bitmap: Bitmap, word: Size, mask: u64) {
+  require word < max_heap_size / word_span
+  require every bit in 0..64 {
+    if bitmap.contains((word * 64 + bit) * granule_size) { has_bit(mask, bit) }
+  }
+
+  claim bitmap.bits(word).count_ones() <= mask.count_ones()
+  claim if bitmap.bits(word).count_ones() == mask.count_ones() {
+    every address: Int {
+      if is_in_word(word, mask, address) { bitmap.contains(address) }
+    }
+  }
+
+  prove every bit in 0..64 {
+    has_bit(bitmap.bits(word), bit) == bitmap.contains((word * 64 + bit) * granule_size)
+  }
+
+  fewer_bits(bitmap.bits(word), mask)
+}
+
+proof fn fewer_bits(bits: u64, mask: u64) {
+  require every bit in 0..64 {
+    if has_bit(bits, bit) { has_bit(mask, bit) }
+  }
+
+  claim bits.count_ones() <= mask.count_ones() by bits
+  claim if bits.count_ones() == mask.count_ones() { bits == mask } by bits
+}

@@ -50,6 +50,10 @@ pub fn class_for(size: SmallSize) -> SizeClass {
 
 // Returns the bits at which slots start, in one word of a side bitmap.
 pub fn slot_starts(class: SizeClass, word: Size) -> u64 {
+  claim every bit in 0..64 {
+    has_bit(result, bit) == is_slot_start(class, (word * 64 + bit) * granule_size)
+  }
+
   start_masks[Int(class) * words_per_block + word % words_per_block]
 }
 
@@ -63,4 +67,61 @@ fn build_start_masks() -> List<u64> {
   }
 
   masks
+}
+
+// The claims about slots are written in these terms.
+
+pub spec fn is_slot_start(class: SizeClass, address: Int) -> Bool {
+  opaque
+
+  claim if result { address >= 0 and address % granule_size == 0 }
+  claim if result {
+    address % block_size + slot_size(class) <= block_size - tail_size(class)
+  }
+
+  offset = address % block_size
+  address >= 0 and offset % slot_size(class) == 0 and offset + slot_size(class) <= block_size
+}
+
+// The start of the slot that a byte is in, or -1 for one in its block's tail.
+pub spec fn slot_around(class: SizeClass, at: Int) -> Int {
+  opaque
+
+  claim if at >= 0 and at % block_size < block_size - tail_size(class) {
+    is_slot_start(class, result)
+      and result <= at < result + slot_size(class)
+      and result / block_size == at / block_size
+  } else {
+    result == -1
+  }
+
+  if at < 0 or at % block_size >= block_size - tail_size(class) { return -1 }
+  at - at % block_size % slot_size(class)
+}
+
+pub proof fn slots_are_apart(class: SizeClass, low: Int, high: Int) {
+  require is_slot_start(class, low), is_slot_start(class, high), low < high
+
+  about is_slot_start(class, low), is_slot_start(class, high)
+  claim low + slot_size(class) <= high
+
+  cases class
+}
+
+// The number of slots that start in a block's first words.
+pub spec fn count_starts(class: SizeClass, words: Int) -> Int {
+  require words <= words_per_block
+
+  if words <= 0 {
+    0
+  } else {
+    count_starts(class, words - 1) + slot_starts(class, words - 1).count_ones()
+  }
+}
+
+pub proof fn starts_add_up(class: SizeClass) {
+  claim count_starts(class, words_per_block) == slots_per_block(class)
+
+  unfold count_starts(class, words_per_block) 9
+  cases class
 }

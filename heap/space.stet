@@ -5,10 +5,12 @@
 // Sweeping a block wipes its unmarked slots, and only then may they be handed out. An object that's
 // too large for any slot gets a run of whole blocks.
 
-part space/queues
+part space/queues, space/slots
 
-import ./bitmap { Bitmap, lowest_address }
-import ./sizes { SizeClass, block_size, class_count, max_slot_size, words_per_block }
+import ./bitmap { Bitmap, is_in_word, lowest_address, word_span }
+import ./sizes {
+  SizeClass, block_size, class_count, is_slot_start, max_slot_size, slot_around, words_per_block,
+}
 
 // Says what each byte of the heap is used for.
 pub data Usage {
@@ -323,11 +325,42 @@ fn Space.sweep_next(edit self, class: SizeClass) -> Bool {
 
 // Fills the gaps between a block's marked slots with zeros, and returns their total size.
 fn wipe_unmarked(edit memory: [u8], marks: Bitmap, block: Size, class: SizeClass) -> Int {
+  spec fits = block < sizes.max_block_count and marks_fit(marks, block, class)
+  claim if fits {
+    is_wiped_below(old memory, memory, marks, block, class, memory.size)
+  }
+
   var gap_start = block * block_size, wiped = 0
   for word in block * words_per_block..(block + 1) * words_per_block {
+    invariant if fits {
+      is_wiped_below(old memory, memory, marks, block, class, gap_start)
+    }
+
+    invariant if fits { is_gap(marks, block, class, gap_start, word - 1, 0) }
+
     var bits = marks.word(word)
     while bits != 0 {
+      invariant if fits {
+        is_wiped_below(old memory, memory, marks, block, class, gap_start)
+      }
+
+      invariant if fits { is_gap(marks, block, class, gap_start, word, bits) }
+
       survivor = Int(lowest_address(word, bits))
+      prove if fits {
+        marks.contains(survivor) and is_slot_start(class, survivor) and survivor >= gap_start
+      }
+
+      prove if fits {
+        every at in gap_start..survivor { is_garbage(marks, block, class, at) }
+      }
+
+      prove if fits {
+        every at in survivor..survivor + sizes.slot_size(class) {
+          slot_around(class, at) == survivor
+        }
+      }
+
       bits &= bits - 1
       if survivor > gap_start { memory[gap_start..survivor].fill(0) }
       wiped += survivor - gap_start
@@ -336,6 +369,10 @@ fn wipe_unmarked(edit memory: [u8], marks: Bitmap, block: Size, class: SizeClass
   }
 
   end = (block + 1) * block_size - sizes.tail_size(class)
+  prove if fits {
+    every at in gap_start..end { is_garbage(marks, block, class, at) }
+  }
+
   memory[gap_start..end].fill(0)
   wiped + end - gap_start
 }
