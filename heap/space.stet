@@ -5,7 +5,7 @@
 // Sweeping a block wipes its unmarked slots, and only then may they be handed out. An object that's
 // too large for any slot gets a run of whole blocks.
 
-part space/queues, space/slots
+part space/owners, space/queues, space/slots
 
 import ./bitmap { Bitmap, is_in_word, lowest_address, word_span }
 import ./sizes {
@@ -74,6 +74,8 @@ pub fn Space.grow(edit self, count: Size) {
   require @blocks.size + count <= sizes.max_block_count
   proved require @is_linked()
   claim @is_linked()
+  claim if (old self).is_sound() { @is_sound() and @spares(old self) }
+  claim every address: Int { @marks.contains(address) == (old @marks).contains(address) }
 
   @memory.reserve_exact(count * block_size)
   @memory.grow_by(count * block_size, 0)
@@ -106,6 +108,13 @@ pub spec fn Space.has_unswept_for(self, size: Size) -> Bool {
 pub inline fn Space.allocate(edit self, size: Size, header_size: Size) -> u32? {
   proved require @is_linked()
   claim @is_linked()
+  claim if (old self).is_sound() { @is_sound() and @spares(old self) }
+  claim if result is some(address) {
+    not (old self).is_sound() or @has_given(old self, address, size)
+  } else {
+    identical(@marks, old @marks)
+  }
+
   claim if result is none { not @has_unswept_for(size) }
   claim if (old self).adds_up() { @adds_up() }
 
@@ -114,16 +123,35 @@ pub inline fn Space.allocate(edit self, size: Size, header_size: Size) -> u32? {
   class = sizes.class_for(size)
   if @pools[class].free_bits == 0 and not @refill(class) { return none }
 
+  spec was_sound = (old self).is_sound()
   edit pool = @pools[class]
   address = lowest_address(pool.word, pool.free_bits)
+  prove if was_sound {
+    is_slot_start(class, address) and not @marks.contains(address)
+  }
+
+  prove if was_sound {
+    every at in address..address + size {
+      slot_around(class, at) == address and is_free(@marks, @blocks, @stages, at)
+    }
+  }
+
   pool.free_bits &= pool.free_bits - 1
   @occupy(address, sizes.slot_size(class), size - header_size)
   address
 }
 
 fn Space.allocate_large(edit self, size: Size, header_size: Size) -> u32? {
+  proved require size > 0
   proved require @is_linked()
   claim @is_linked()
+  claim if (old self).is_sound() { @is_sound() and @spares(old self) }
+  claim if result is some(address) {
+    not (old self).is_sound() or @has_given(old self, address, size)
+  } else {
+    identical(@marks, old @marks)
+  }
+
   claim if (old self).adds_up() { @adds_up() }
 
   count = size.ceil_div(block_size)
@@ -144,11 +172,15 @@ fn Space.occupy(edit self, address: u32, slot_size: Int, field_size: Int) {
 fn Space.refill(edit self, class: SizeClass) -> Bool {
   proved require @is_linked()
   claim @is_linked()
+  claim if (old self).is_sound() { @is_sound() and @spares(old self) }
+  claim identical(@marks, old @marks)
+  claim if result { @pools[class].free_bits != 0 }
   claim result or @pools[class].first_unswept is none
   claim if (old self).adds_up() { @adds_up() }
 
   while @pools[class].free_bits == 0 {
     invariant @is_linked()
+    invariant if (old self).is_sound() { @is_sound() and @spares(old self) }
 
     if @pools[class].words_left > 0 {
       @pools[class].word += 1
@@ -170,6 +202,9 @@ fn Space.refill(edit self, class: SizeClass) -> Bool {
 fn Space.next_block(edit self, class: SizeClass) -> Size? {
   proved require @is_linked()
   claim @is_linked()
+  claim if (old self).is_sound() { @is_sound() and @spares(old self) }
+  claim identical(@marks, old @marks)
+  claim if result is some(block) { is_open(@blocks, @stages, block, class) }
   claim if result is none { @pools[class].first_unswept is none }
   claim if (old self).adds_up() { @adds_up() }
 
@@ -182,6 +217,14 @@ fn Space.next_block(edit self, class: SizeClass) -> Size? {
 
 // Cuts an empty block into slots.
 fn Space.start_block(edit self, class: SizeClass) -> Size? {
+  proved require @is_linked()
+  claim @is_linked()
+  claim if (old self).is_sound() { @is_sound() and @spares(old self) }
+  claim identical(@marks, old @marks)
+  claim if result is some(block) { is_open(@blocks, @stages, block, class) }
+  claim @pools == old @pools
+  claim if (old self).adds_up() { @adds_up() }
+
   block = try @take_run(1)
   @blocks[block].contents = :slots(class)
   @usage.free -= sizes.tail_size(class)
@@ -223,11 +266,22 @@ fn find_run(blocks: [Block], from: Size, count: Size) -> Size? {
 // It sweeps nothing, and writes nothing in the memory.
 pub fn Space.remark(edit self, mark: fn([u8], edit Bitmap) -> Int) {
   proved require @is_linked()
-  claim @is_linked()
-  claim if (old self).adds_up() { @adds_up() }
 
   @marks.clear()
   live = mark(@memory, edit @marks)
+  @classify_all(live)
+}
+
+// Starts the pools and the counts again from the marks. `live` is the size of their objects'
+// fields.
+fn Space.classify_all(edit self, live: Int) {
+  spec is_placed =
+    old @memory.size == old @blocks.size * block_size and marks_are_placed(old @marks, old @blocks)
+  proved require @stages.size == @blocks.size <= sizes.max_block_count
+  claim @is_linked()
+  claim if is_placed { @is_sound() and @spares(old self) }
+  claim identical(@marks, old @marks) and @memory == old @memory
+  claim if (old self).adds_up() { @adds_up() }
 
   @pools.fill(Pool {})
   @search_starts.fill(0)
@@ -240,6 +294,10 @@ pub fn Space.remark(edit self, mark: fn([u8], edit Bitmap) -> Int) {
   for block in reverse 0..@blocks.size {
     invariant total(@usage) == (@blocks.size - block) * block_size
     invariant @is_linked() and @is_listed_from(block)
+    invariant every pool in @pools { pool.is_idle() }
+    invariant if is_placed {
+      marks_are_placed(@marks, @blocks) and @spares(old self) and @is_settled_from(block)
+    }
 
     @classify(block)
   }
@@ -253,7 +311,20 @@ pub fn Space.remark(edit self, mark: fn([u8], edit Bitmap) -> Int) {
 fn Space.classify(edit self, block: Size) {
   proved require @is_linked() and block < @blocks.size and @is_listed_from(block + 1)
   claim @is_linked() and @is_listed_from(block)
+  claim if every pool in old @pools { pool.is_idle() } {
+    every pool in @pools { pool.is_idle() }
+  }
+
+  claim if marks_are_placed(old @marks, old @blocks) and (old self).is_settled_from(block + 1) {
+    marks_are_placed(@marks, @blocks) and @spares(old self) and @is_settled_from(block)
+  }
+
   claim total(@usage) == total(old @usage) + block_size
+
+  proof if marks_are_placed(@marks, @blocks) and @blocks[block].contents is :slots(class) {
+    marks_fit_their_block(@marks, @blocks, block, class)
+    count_shows_room(@marks, block, class)
+  }
 
   marked = match @blocks[block].contents {
     :empty => 0
@@ -285,16 +356,20 @@ fn Space.classify(edit self, block: Size) {
 pub fn Space.sweep_all(edit self) {
   proved require @is_linked()
   claim @is_linked()
+  claim if (old self).is_sound() { @is_sound() and @spares(old self) }
+  claim identical(@marks, old @marks)
   claim @unswept_blocks == 0
   claim if (old self).adds_up() { @adds_up() }
 
   for class in 0..class_count {
     invariant @is_linked()
     invariant every done in 0..class { @pools[done].first_unswept is none }
+    invariant if (old self).is_sound() { @is_sound() and @spares(old self) }
 
     while @sweep_next(SizeClass(class)) {
       invariant @is_linked()
       invariant every done in 0..class { @pools[done].first_unswept is none }
+      invariant if (old self).is_sound() { @is_sound() and @spares(old self) }
     }
   }
 
@@ -305,6 +380,8 @@ pub fn Space.sweep_all(edit self) {
 fn Space.sweep_next(edit self, class: SizeClass) -> Bool {
   proved require @is_linked()
   claim @is_linked()
+  claim if (old self).is_sound() { @is_sound() and @spares(old self) }
+  claim identical(@marks, old @marks)
   claim if result { @pools[class].first_swept is not none } else { identical(self, old self) }
   claim result == (old @pools[class].first_unswept is not none)
   claim every other: SizeClass { other == class or @pools[other] == old @pools[other] }
@@ -312,6 +389,7 @@ fn Space.sweep_next(edit self, class: SizeClass) -> Bool {
 
   edit pool = @pools[class]
   block = pool.first_unswept else return false
+  proof if (old self).is_sound() { marks_fit_their_block(@marks, @blocks, block, class) }
   pool.first_unswept = @blocks[block].next
   @blocks[block].next = replace(edit pool.first_swept, block)
   @stages = proof_only(@stages.with_item_at(block, :swept(class)))

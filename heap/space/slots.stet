@@ -53,3 +53,48 @@ spec fn is_gap(
       }
     }
 }
+
+// Counting the marks says whether a block is full.
+proof fn count_shows_room(marks: Bitmap, block: Size, class: SizeClass) {
+  spec first = block * words_per_block
+  spec count = marks.count_in_words(first, first + words_per_block)
+
+  require block < sizes.max_block_count, marks_fit(marks, block, class)
+
+  claim count <= sizes.slots_per_block(class)
+  claim if count == sizes.slots_per_block(class) {
+    every address: Int {
+      if is_slot_start(class, address) and address / block_size == block { marks.contains(address) }
+    }
+  }
+
+  counts_of_words(marks, block, class, words_per_block)
+  sizes.starts_add_up(class)
+}
+
+proof fn counts_of_words(marks: Bitmap, block: Size, class: SizeClass, words: Int) {
+  spec first = block * words_per_block
+  spec count = marks.count_in_words(first, first + words)
+
+  require block < sizes.max_block_count,
+    marks_fit(marks, block, class),
+    0 <= words <= words_per_block
+  decreases words
+
+  claim count <= sizes.count_starts(class, words)
+  claim if count == sizes.count_starts(class, words) {
+    every address: Int {
+      if is_slot_start(class, address) and first <= address / word_span < first + words {
+        marks.contains(address)
+      }
+    }
+  }
+
+  if words > 0 {
+    counts_of_words(marks, block, class, words - 1)
+    word = first + words - 1
+    starts = sizes.slot_starts(class, word)
+    prove starts == sizes.slot_starts(class, words - 1)
+    bitmap.compare_word(marks, word, starts)
+  }
+}
