@@ -76,3 +76,45 @@ proof fn stays_inside_for(heap: Objects, marks: Bitmap, from: Int, steps: Int) {
 
   if steps > 0 { stays_inside_for(heap, marks, from, steps - 1) }
 }
+
+// What an object reaches depends only on the references inside a closed set around it.
+pub proof fn same_reach(before: Objects, after: Objects, marks: Bitmap) {
+  require is_closed(before, marks), has_same_references(before, after, marks)
+  claim every from: Int {
+    every to: Int {
+      if marks.contains(from) and reaches(before, from, to) { reaches(after, from, to) }
+    }
+  }
+
+  prove every from: Int {
+    every steps: Steps {
+      every to: Int {
+        if marks.contains(from) and reaches_in(before, from, to, steps.count) {
+          reaches_in(after, from, to, steps.count)
+        }
+      }
+    }
+  } by {
+    same_reach_in(before, after, marks, from, steps.count)
+  }
+}
+
+pub spec fn has_same_references(before: Objects, after: Objects, marks: Bitmap) -> Bool {
+  every from: Int {
+    every to: Int {
+      if marks.contains(from) { after.refers_to(from, to) == before.refers_to(from, to) }
+    }
+  }
+}
+
+proof fn same_reach_in(before: Objects, after: Objects, marks: Bitmap, from: Int, steps: Int) {
+  require is_closed(before, marks), has_same_references(before, after, marks), marks.contains(from)
+  claim every to: Int {
+    if reaches_in(before, from, to, steps) { reaches_in(after, from, to, steps) }
+  }
+
+  if steps > 0 {
+    same_reach_in(before, after, marks, from, steps - 1)
+    stays_inside_for(before, marks, from, steps - 1)
+  }
+}

@@ -24,6 +24,11 @@ pub fn Shape.has_items(self) -> Bool { @references_per_item > 0 or @bytes_per_it
 
 // Returns the size of an object with its header, or none if no heap could hold it.
 pub fn object_size(shape: Shape, length: Size) -> Count? {
+  spec references = shape.references + shape.references_per_item * length
+  spec size =
+    header_size + references * reference_size + shape.bytes + shape.bytes_per_item * length
+  claim if result is some(found) { found == size } else { size > max_heap_size }
+
   fixed_size = header_size + shape.references * reference_size + shape.bytes
   item_size = shape.references_per_item * reference_size + shape.bytes_per_item
   Count.of(i128(length) * item_size + fixed_size)
@@ -39,6 +44,9 @@ pub fn read_header(memory: [u8], address: u32) -> Header {
 }
 
 pub fn write_header(edit memory: [u8], address: u32, header: Header) {
+  claim word_at(memory, address) == header.layout and word_at(memory, address + 4) == header.length
+  claim differs_only_in(old memory, memory, address, address + header_size)
+
   memory.store_le64(address, (u64(header.length) << 32) | header.layout)
 }
 
@@ -83,6 +91,9 @@ pub fn read_reference(memory: [u8], at: Int) -> u32? {
 }
 
 pub fn write_reference(edit memory: [u8], at: Int, target: u32?) {
+  claim word_at(memory, at) == if target is some(address) { address + 1 } else { 0 }
+  claim differs_only_in(old memory, memory, at, at + reference_size)
+
   memory.store_le32(at, if target is some(address) { address + 1 } else { 0 })
 }
 
@@ -95,6 +106,11 @@ pub spec fn word_at(memory: [u8], at: Int) -> Int {
   claim 0 <= result < 1 << 32
 
   if 0 <= at <= memory.size - 4 { Int(memory.load_le32(at)) } else { 0 }
+}
+
+pub spec fn differs_only_in(before: [u8], after: [u8], from: Int, to: Int) -> Bool {
+  after.size == before.size
+    and every at in 0..after.size { from <= at < to or after[at] == before[at] }
 }
 
 // Where an object's references end, and its bytes start.

@@ -24,6 +24,11 @@ pub spec fn Space.spares(self, before: Space) -> Bool {
   }
 }
 
+// Says whether two spaces differ at most in their memory.
+pub spec fn Space.has_tables_of(self, other: Space) -> Bool {
+  identical(self, Space { ..other, memory: @memory })
+}
+
 // These bytes are zeros, and belong to the address, which is the only one to have been marked.
 pub spec fn Space.has_given(self, before: Space, address: Int, size: Int) -> Bool {
   not before.marks.contains(address)

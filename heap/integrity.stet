@@ -1,0 +1,236 @@
+// What it takes for a space to hold a graph of objects, and why each kind of write keeps that so.
+// Nothing here runs.
+
+import ./graph { is_scanned, reaches }
+import ./objects { Objects, Shape, header_size, word_at }
+import ./space { Space }
+
+// Each marked object is whole, and refers only to marked ones.
+pub spec fn holds_objects(space: Space, shapes: [Shape]) -> Bool {
+  space.is_sound() and every address: Int {
+    if space.marks.contains(address) {
+      is_whole(space, shapes, address) and is_scanned(view(space, shapes), space.marks, address)
+    }
+  }
+}
+
+pub inline spec fn view(space: Space, shapes: [Shape]) -> Objects {
+  Objects { memory: space.memory, shapes }
+}
+
+// The object has a declared layout, and all of its bytes are its own.
+pub spec fn is_whole(space: Space, shapes: [Shape], address: Int) -> Bool {
+  end = view(space, shapes).end_of(address)
+  word_at(space.memory, address) < shapes.size
+    and end <= space.memory.size
+    and every at in address..end { space.owner(at) == address }
+}
+
+pub spec fn has_same_bytes(before: [u8], after: [u8], from: Int, to: Int) -> Bool {
+  0 <= from
+    and to <= min(before.size, after.size)
+    and every at in from..to { after[at] == before[at] }
+}
+
+// The header says where an object's fields are.
+pub proof fn same_header(before: Objects, after: Objects, address: Int) {
+  require has_same_bytes(before.memory, after.memory, address, address + header_size)
+  require word_at(before.memory, address) < before.shapes.size,
+    before.shapes.is_prefix_of(after.shapes)
+  claim word_at(after.memory, address) == word_at(before.memory, address)
+  claim word_at(after.memory, address + 4) == word_at(before.memory, address + 4)
+  claim after.middle_of(address) == before.middle_of(address)
+  claim after.end_of(address) == before.end_of(address)
+}
+
+pub proof fn same_references(before: Objects, after: Objects, address: Int) {
+  require has_same_bytes(before.memory, after.memory, address, before.middle_of(address))
+  require word_at(before.memory, address) < before.shapes.size,
+    before.shapes.is_prefix_of(after.shapes)
+  claim word_at(after.memory, address) == word_at(before.memory, address)
+  claim after.middle_of(address) == before.middle_of(address)
+  claim after.end_of(address) == before.end_of(address)
+  claim every target: Int {
+    after.refers_to(address, target) == before.refers_to(address, target)
+  }
+
+  same_header(before, after, address)
+  prove every at in address..before.middle_of(address) {
+    if before.has_reference_at(address, at) {
+      word_at(after.memory, at) == word_at(before.memory, at)
+    }
+  }
+}
+
+// Says whether an object is still there, with all of its bytes.
+pub spec fn is_kept(before: Space, after: Space, shapes: [Shape], address: Int) -> Bool {
+  after.marks.contains(address)
+    and has_same_bytes(before.memory, after.memory, address, view(before, shapes).end_of(address))
+}
+
+// Sweeping, growing and taking a slot leave the objects as they were.
+pub proof fn spared_objects(before: Space, after: Space, shapes: [Shape]) {
+  require holds_objects(before, shapes), after.spares(before)
+  require every address: Int {
+    if before.marks.contains(address) { after.marks.contains(address) }
+  }
+
+  claim every address: Int {
+    if before.marks.contains(address) {
+      is_kept(before, after, shapes, address)
+        and is_whole(after, shapes, address)
+        and is_scanned(view(after, shapes), after.marks, address)
+    }
+  } by {
+    prove is_kept(before, after, shapes, address)
+    same_references(view(before, shapes), view(after, shapes), address)
+  }
+}
+
+// If every object is kept, then so is every chain of references.
+pub proof fn kept_graph(before: Space, after: Space, shapes: [Shape]) {
+  require holds_objects(before, shapes)
+  require every address: Int {
+    if before.marks.contains(address) { is_kept(before, after, shapes, address) }
+  }
+
+  claim every from: Int {
+    every to: Int {
+      if before.marks.contains(from) and reaches(view(before, shapes), from, to) {
+        reaches(view(after, shapes), from, to)
+      }
+    }
+  }
+
+  prove every from: Int {
+    every to: Int {
+      if before.marks.contains(from) {
+        view(after, shapes).refers_to(from, to) == view(before, shapes).refers_to(from, to)
+      }
+    }
+  } by {
+    same_references(view(before, shapes), view(after, shapes), from)
+  }
+
+  graph.same_reach(view(before, shapes), view(after, shapes), before.marks)
+}
+
+pub proof fn more_shapes(space: Space, before: [Shape], after: [Shape]) {
+  require holds_objects(space, before), before.is_prefix_of(after)
+  claim holds_objects(space, after)
+
+  prove every address: Int {
+    if space.marks.contains(address) {
+      is_whole(space, after, address) and is_scanned(view(space, after), space.marks, address)
+    }
+  } by {
+    same_references(view(space, before), view(space, after), address)
+  }
+}
+
+// Nothing has changed but the bytes in from..to.
+pub spec fn is_write(before: Space, after: Space, from: Int, to: Int) -> Bool {
+  after.has_tables_of(before) and objects.differs_only_in(before.memory, after.memory, from, to)
+}
+
+// A write inside one object's slot leaves all the others as they were.
+pub proof fn other_objects(
+  before: Space,
+  after: Space,
+  shapes: [Shape],
+  object: Int,
+  from: Int,
+  to: Int,
+) {
+  require holds_objects(before, shapes), is_write(before, after, from, to)
+  require before.marks.contains(object), object <= from, to <= view(before, shapes).end_of(object)
+  claim after.is_sound()
+  claim every address: Int {
+    if before.marks.contains(address) and address != object {
+      is_kept(before, after, shapes, address)
+        and is_whole(after, shapes, address)
+        and is_scanned(view(after, shapes), after.marks, address)
+    }
+  } by {
+    prove is_kept(before, after, shapes, address)
+    same_references(view(before, shapes), view(after, shapes), address)
+  }
+}
+
+// A program may write anything in an object's bytes.
+pub proof fn bytes_written(before: Space, after: Space, shapes: [Shape], object: Int) {
+  spec heap = view(before, shapes)
+
+  require holds_objects(before, shapes), before.marks.contains(object)
+  require is_write(before, after, heap.middle_of(object), heap.end_of(object))
+
+  about holds_objects(before, shapes), holds_objects(after, shapes), before.marks.contains(object)
+  claim holds_objects(after, shapes)
+
+  other_objects(before, after, shapes, object, heap.middle_of(object), heap.end_of(object))
+  same_references(heap, view(after, shapes), object)
+}
+
+pub proof fn reference_written(before: Space, after: Space, shapes: [Shape], object: Int, at: Int) {
+  spec heap = view(before, shapes)
+
+  require holds_objects(before, shapes), before.marks.contains(object)
+  require heap.has_reference_at(object, at),
+    is_write(before, after, at, at + objects.reference_size)
+  require word_at(after.memory, at) == 0 or before.marks.contains(word_at(after.memory, at) - 1)
+
+  claim holds_objects(after, shapes)
+  claim every address: Int {
+    if before.marks.contains(address) and address != object {
+      is_kept(before, after, shapes, address)
+    }
+  }
+
+  claim view(after, shapes).middle_of(object) == heap.middle_of(object)
+  claim view(after, shapes).end_of(object) == heap.end_of(object)
+  claim every other in object..heap.middle_of(object) by 4 {
+    other == at or word_at(after.memory, other) == word_at(before.memory, other)
+  }
+
+  other_objects(before, after, shapes, object, at, at + objects.reference_size)
+  same_header(heap, view(after, shapes), object)
+  prove every other in object..heap.middle_of(object) {
+    if heap.has_reference_at(object, other) and other != at {
+      word_at(after.memory, other) == word_at(before.memory, other)
+    }
+  }
+
+  prove is_scanned(view(after, shapes), after.marks, object)
+}
+
+// A header turns the blank bytes that the space has just given into an object.
+pub proof fn header_written(
+  before: Space,
+  given: Space,
+  after: Space,
+  shapes: [Shape],
+  object: Int,
+  size: Int,
+) {
+  require holds_objects(before, shapes),
+    given.is_sound(),
+    given.spares(before),
+    given.has_given(before, object, size)
+  require is_write(given, after, object, object + header_size)
+  require word_at(after.memory, object) < shapes.size,
+    view(after, shapes).end_of(object) == object + size
+  claim holds_objects(after, shapes)
+  claim every address: Int {
+    if before.marks.contains(address) { is_kept(before, after, shapes, address) }
+  }
+
+  prove after.spares(before)
+
+  spared_objects(before, after, shapes)
+  prove after.is_sound()
+  prove every at in object..object + size {
+    if view(after, shapes).has_reference_at(object, at) { word_at(after.memory, at) == 0 }
+  }
+
+  prove is_whole(after, shapes, object) and is_scanned(view(after, shapes), after.marks, object)
+}
