@@ -3,9 +3,14 @@
 
 pub module
 
+part heap/promises
+
+import ./heap/bitmap { Bitmap }
+import ./heap/graph { is_closed, reaches }
 import ./heap/growth
+import ./heap/integrity { holds_objects, view }
 import ./heap/marker { Marker }
-import ./heap/objects { Header, Objects, header_size }
+import ./heap/objects { Header, Objects, header_size, word_at }
 import ./heap/roots { Roots }
 import ./heap/sizes
 import ./heap/space { Space }
@@ -33,6 +38,7 @@ Layout is Equal
 
 // Refers to an object. Use it only with the heap that it came from.
 pub type Ref { pub readonly address: u32 }
+  claim @address % sizes.granule_size == 0
 
 Ref is Equal
 
@@ -77,6 +83,18 @@ pub type Heap {
   // Each of its bytes is counted once.
   claim @space.adds_up()
   claim @space.is_linked()
+  // Its objects don't overlap, and no root or reference in it dangles.
+  claim holds_objects(@space, @shapes)
+  claim every index: Int {
+    if @roots.target(index) is some(root) { @space.marks.contains(root) }
+  }
+  // A reachable object keeps its address and contents. The two exceptions are the program's own
+  // writes.
+  claim every pub method except [set, bytes] {
+    every address: Int {
+      if (old self).is_reachable(address, []) { @keeps(old self, address) }
+    }
+  }
 
 pub fn Heap.new(options: Options = Options {}) -> Heap {
   marker = Marker.new(options.mark_stack_size)
@@ -87,7 +105,11 @@ pub fn Heap.new(options: Options = Options {}) -> Heap {
 
 // Each call returns a different layout, so a program can use layouts as its type tags.
 pub fn Heap.declare(edit self, shape: Shape) -> Layout {
+  claim @shapes == old @shapes + [shape] and result.number == old @shapes.size
+
+  proof @reachable_are_marked([])
   @shapes.push(shape)
+  proof integrity.more_shapes(@space, old @shapes, @shapes)
   Layout { number: u32(@shapes.size - 1) }
 }
 
@@ -98,23 +120,86 @@ pub fn Heap.declare(edit self, shape: Shape) -> Layout {
 // but any other Ref that's needed afterward has to be reachable from a root.
 pub fn Heap.allocate(edit self, layout: Layout, references: [Ref?] = [], length: Size = 0) -> Ref
     fails OutOfMemory {
+  claim every address: Int {
+    if (old self).is_reachable(address, references) { @keeps(old self, address) }
+  }
+
+  claim if succeeds {
+    @has(result) and not (old self).is_reachable(result.address, references)
+  }
+
+  claim if succeeds { @layout(result) == layout and @length(result) == length }
+  claim if succeeds {
+    every index in 0..@reference_count(result) {
+      @get(result, index) == if index < references.size { references[index] } else { none }
+    }
+  }
+
+  claim if succeeds {
+    every byte in @bytes(result) { byte == 0 }
+  }
+
   shape = @shapes[layout.number]
   if length > 0 and not shape.has_items() { panic("this layout has no items, so it has no length") }
   for target in references {
     if target is some(object) { @check(object) }
   }
 
+  proof @reachable_are_marked(references)
   size = objects.object_size(shape, length) else fail OutOfMemory {}
   if references.size > shape.references + shape.references_per_item * length {
     panic("the object has fewer references than it was given")
   }
 
-  address = @space.allocate(size, header_size) else @make_room(size, references)
   header = Header { layout: layout.number, length: u32(length) }
-  objects.write_header(edit @space.memory, address, header)
+  address = @place(header, size) else {
+    proof integrity.kept_graph(old @space, @space, @shapes)
+    @make_room(header, size, references)
+  }
+
+  spec blank = self
+  prove every other: Int {
+    if (old self).is_reachable(other, references) {
+      blank.keeps(old self, other) and other != address
+    }
+  }
+
+  prove @holds_all(references)
   for index, target in references {
+    invariant holds_objects(@space, @shapes) and @space.has_tables_of(blank.space)
+    invariant objects.differs_only_in(
+      blank.space.memory,
+      @space.memory,
+      address + header_size,
+      address + header_size + index * objects.reference_size,
+    )
+    invariant every done in 0..index {
+      word_at(@space.memory, address + header_size + done * objects.reference_size)
+        == stored(references[done])
+    }
+
     at = Int(address) + header_size + index * objects.reference_size
+    spec before = @space
+    proof integrity.same_header(view(blank.space, @shapes), view(@space, @shapes), address)
     objects.write_reference(edit @space.memory, at, target?.address)
+    proof integrity.reference_written(before, @space, @shapes, address, at)
+  }
+
+  proof {
+    integrity.same_header(view(blank.space, @shapes), view(@space, @shapes), address)
+    integrity.other_objects(
+      blank.space,
+      @space,
+      @shapes,
+      address,
+      address + header_size,
+      address + header_size + references.size * objects.reference_size,
+    )
+    prove every other: Int {
+      if (old self).is_reachable(other, references) { @keeps(old self, other) }
+    } by {
+      @keeps_still(blank, old self, other)
+    }
   }
 
   Ref { address }
@@ -133,13 +218,28 @@ pub fn Heap.reference_count(self, object: Ref) -> Size { @fields(object).referen
 
 // Returns one of an object's references. The fixed ones come first, and then those of its items.
 pub fn Heap.get(self, object: Ref, index: Int) -> Ref? {
+  claim if result is some(target) { @has(target) }
+
   at = @fields(object).reference_at(index)
-  Ref { address: try objects.read_reference(@space.memory, at) }
+  address = try objects.read_reference(@space.memory, at)
+  prove view(@space, @shapes).has_reference_at(object.address, at)
+  prove view(@space, @shapes).refers_to(object.address, address)
+  Ref { address }
 }
 
 pub fn Heap.set(edit self, object: Ref, index: Int, target: Ref?) {
+  claim @get(object, index) == target
+  claim @has_same_fields(old self, object, index)
+  claim every address: Int {
+    if old @space.marks.contains(address) and address != object.address {
+      @keeps(old self, address)
+    }
+  }
+
   at = @fields(object).reference_at(index)
   objects.write_reference(edit @space.memory, at, @address_of(target))
+  proof integrity.reference_written(old @space, @space, @shapes, object.address, at)
+  proof integrity.same_header(view(old @space, @shapes), view(@space, @shapes), object.address)
 }
 
 // Returns an object's bytes, which can be changed in place. The fixed ones come first.
@@ -149,19 +249,38 @@ pub fn Heap.bytes(self, object: Ref) -> edit [u8] {
 }
 
 pub fn Heap.add_root(edit self, target: Ref?) -> Root {
+  claim @get_root(result) == target and @roots.has_set(old @roots, result.index, target?.address)
+  claim old @roots.target(result.index) is none
+
+  proof @reachable_are_marked([])
   Root { index: @roots.add(@address_of(target)) }
 }
 
-pub fn Heap.get_root(self, root: Root) -> Ref? { Ref { address: try @roots.get(root.index) } }
+pub fn Heap.get_root(self, root: Root) -> Ref? {
+  claim if result is some(object) { @is_reachable(object.address, []) }
+
+  address = try @roots.get(root.index)
+  proof graph.reaches_itself(view(@space, @shapes), address)
+  Ref { address }
+}
 
 pub fn Heap.set_root(edit self, root: Root, target: Ref?) {
+  claim @get_root(root) == target and @roots.has_set(old @roots, root.index, target?.address)
+
+  proof @reachable_are_marked([])
   @roots.set(root.index, @address_of(target))
 }
 
-pub fn Heap.remove_root(edit self, take root: Root) { @roots.remove(root.index) }
+pub fn Heap.remove_root(edit self, take root: Root) {
+  claim @roots.has_set(old @roots, root.index, none)
+
+  proof @reachable_are_marked([])
+  @roots.remove(root.index)
+}
 
 // Marks everything that the roots reach. The rest is swept later, as allocations need its slots.
 pub fn Heap.collect(edit self) {
+  claim every object: Ref { @has(object) == (old self).is_reachable(object.address, []) }
   claim never allocates
   claim @space.memory == old @space.memory
 
@@ -174,7 +293,9 @@ pub fn Heap.sweep_all(edit self) {
   claim @stats().unswept_blocks == 0
   claim never allocates
 
+  proof @reachable_are_marked([])
   @space.sweep_all()
+  proof integrity.spared_objects(old @space, @space, @shapes)
 }
 
 pub fn Heap.stats(self) -> Stats {
@@ -193,19 +314,22 @@ pub fn Heap.stats(self) -> Stats {
 }
 
 fn Heap.collect_keeping(edit self, kept: [Ref?]) {
+  proved require @holds_all(kept)
+  claim every address: Int {
+    @space.marks.contains(address) == (old self).is_reachable(address, kept)
+  }
+
+  claim every address: Int {
+    if @space.marks.contains(address) { @keeps(old self, address) }
+  }
+
+  claim @holds_all(kept)
   claim never allocates
   claim @space.memory == old @space.memory
 
+  proof @reachable_are_marked(kept)
   @space.remark((memory, edit marks) => {
-    heap = Objects { memory, shapes: @shapes }
-    var live = 0
-    @roots.each_target(root => { live += @marker.mark(root, heap, edit marks) })
-    for target in kept {
-      object = target else continue
-      live += @marker.mark(object.address, heap, edit marks)
-    }
-
-    live
+    mark_all(edit @marker, @roots, kept, Objects { memory, shapes: @shapes }, edit marks)
   })
 
   @collections += 1
@@ -213,31 +337,120 @@ fn Heap.collect_keeping(edit self, kept: [Ref?]) {
   @should_grow = growth.is_crowded(@space.used_bytes() + @roots.table_size(), @space.memory.size)
 }
 
-// Collects or grows for a request that the space has just refused, and then allocates it.
-fn Heap.make_room(edit self, size: Size, kept: [Ref?]) -> u32 fails OutOfMemory {
-  proved require not @space.has_unswept_for(size)
+// Returns the size of the fields of the objects that it marked.
+fn mark_all(
+  edit marker: Marker,
+  roots: Roots,
+  kept: [Ref?],
+  heap: Objects,
+  edit marks: Bitmap,
+) -> Int {
+  proved require marks.is_empty()
+  proved require every address: Int {
+    if is_reached(heap, roots, roots.index_limit(), kept, address) {
+      address % sizes.granule_size == 0
+    }
+  }
 
-  if @should_grow and @grow_for(size) is some(address) { return address }
+  claim has_marked(marks, heap, roots, roots.index_limit(), kept)
+
+  var live = 0
+  for index in 0..roots.index_limit() {
+    invariant has_marked(marks, heap, roots, index, [])
+
+    root = roots.target(index) else continue
+    live += marker.mark(root, heap, edit marks)
+  }
+
+  for index, target in kept {
+    invariant has_marked(marks, heap, roots, roots.index_limit(), kept[..index])
+
+    object = target else continue
+    live += marker.mark(object.address, heap, edit marks)
+  }
+
+  live
+}
+
+// Makes a blank object, unless the space has no room for it.
+inline fn Heap.place(edit self, header: Header, size: Size) -> u32? {
+  proved require @is_size_of(header, size)
+  claim @keeps_all(old self)
+  claim if result is some(address) {
+    @is_blank(address, header) and not old @space.marks.contains(address)
+  } else {
+    not @space.has_unswept_for(size)
+  }
+
+  address = @space.allocate(size, header_size) else {
+    proof integrity.spared_objects(old @space, @space, @shapes)
+    return none
+  }
+
+  spec given = @space
+  objects.write_header(edit @space.memory, address, header)
+  proof integrity.header_written(old @space, given, @space, @shapes, address, size)
+  address
+}
+
+// Collects or grows for a request that the space has just refused, and then allocates it.
+fn Heap.make_room(edit self, header: Header, size: Size, kept: [Ref?]) -> u32 fails OutOfMemory {
+  proved require not @space.has_unswept_for(size)
+  proved require @is_size_of(header, size) and @holds_all(kept)
+  claim every address: Int {
+    if (old self).is_reachable(address, kept) { @keeps(old self, address) }
+  }
+
+  claim if succeeds {
+    @is_blank(result, header) and not (old self).is_reachable(result, kept)
+  }
+
+  claim @holds_all(kept)
+
+  proof @reachable_are_marked(kept)
+  if @should_grow and @grow_for(header, size) is some(address) { return address }
 
   allocated = @space.used_bytes() - @used_after_collection + size
   @collect_keeping(kept)
   if growth.is_fragmented(allocated, @space.memory.size) { @should_grow = true }
-  @space.allocate(size, header_size) else @grow_for(size) else fail OutOfMemory {}
+
+  spec collected = self
+  if @place(header, size) is some(address) {
+    proof @keeps_survivors(collected, old self)
+    return address
+  }
+
+  spec refused = self
+  proof @keeps_survivors(collected, old self)
+  address = @grow_for(header, size) else fail OutOfMemory {}
+  proof @keeps_survivors(refused, old self)
+  address
 }
 
 // Grows the heap and allocates in the new part, or does nothing if the limit is too low for that.
-fn Heap.grow_for(edit self, size: Size) -> u32? {
+fn Heap.grow_for(edit self, header: Header, size: Size) -> u32? {
   proved require not @space.has_unswept_for(size)
+  proved require @is_size_of(header, size)
+  claim if result is some(address) {
+    @keeps_all(old self) and @is_blank(address, header) and not old @space.marks.contains(address)
+  } else {
+    identical(self, old self)
+  }
 
   @grow(try growth.blocks_to_add(@space.block_count(), @space.missing_blocks(size), @max_blocks))
   @should_grow = false
-  @space.allocate(size, header_size) else panic("the heap has grown by enough")
+  spec grown = self
+  address = @place(header, size) else panic("the heap has grown by enough")
+  proof @keeps_survivors(grown, old self)
+  address
 }
 
 fn Heap.grow(edit self, blocks: Size) {
   require @space.block_count() + blocks <= @max_blocks
+  claim @keeps_all(old self)
 
   @space.grow(blocks)
+  proof integrity.spared_objects(old @space, @space, @shapes)
   @marker.cover(@space.block_count())
 }
 

@@ -14,6 +14,8 @@ pub fn Roots.table_size(self) -> Int { @entries.size * 8 }
 
 // Adds a root, and returns its index.
 pub fn Roots.add(edit self, target: u32?) -> u32 {
+  claim (old self).target(result) is none and @has_set(old self, result, target)
+
   index = @first_vacant else {
     @entries.push(:held(target))
     return u32(@entries.size - 1)
@@ -26,23 +28,38 @@ pub fn Roots.add(edit self, target: u32?) -> u32 {
 }
 
 pub fn Roots.get(self, index: u32) -> u32? {
+  claim result == @target(index)
+
   :held(target) = @entries[index] else panic(not_registered)
   target
 }
 
 pub fn Roots.set(edit self, index: u32, target: u32?) {
+  claim @has_set(old self, index, target)
+
   if @entries[index] is not :held(_) { panic(not_registered) }
   @entries[index] = :held(target)
 }
 
 pub fn Roots.remove(edit self, index: u32) {
+  claim @has_set(old self, index, none)
+
   if @entries[index] is not :held(_) { panic(not_registered) }
   @entries[index] = :vacant(@first_vacant)
   @first_vacant = index
 }
 
-pub fn Roots.each_target(self, visit: fn(u32)) {
-  for entry in @entries {
-    if entry is :held(some(target)) { visit(target) }
+// Every root's index is below this.
+pub fn Roots.index_limit(self) -> Size { @entries.size }
+
+// Returns the object that an entry keeps alive, if there is one.
+pub fn Roots.target(self, index: Int) -> u32? {
+  if @entries.get(index) is some(:held(target)) { target } else { none }
+}
+
+// One entry has this target, and the others have the targets that they had.
+pub spec fn Roots.has_set(self, before: Roots, index: Int, target: u32?) -> Bool {
+  every other: Int {
+    @target(other) == if other == index { target } else { before.target(other) }
   }
 }

@@ -23,8 +23,7 @@ test "the table agrees with a Map, and reuses its entries" (steps: List<Step>) {
     for index, target in model { expect roots.get(index) == target }
   }
 
-  var visited = List<u32>()
-  roots.each_target(target => visited.push(target))
+  visited = List.filled_by(roots.index_limit(), index => roots.target(index)).filter_map(it => it)
   expect visited.sorted() == model.filter_map((_, target) => target).sorted()
   expect roots.entries.size == most_at_once
 }

@@ -1,0 +1,128 @@
+// The terms in which a Heap's claims are written, and lemmas about them. Nothing here runs.
+
+part of marksweep
+
+// Says whether a chain of references leads to the address, from a root or from one of `kept`.
+pub spec fn Heap.is_reachable(self, address: Int, kept: [Ref?]) -> Bool {
+  is_reached(view(@space, @shapes), @roots, @roots.index_limit(), kept, address)
+}
+
+spec fn is_reached(heap: Objects, roots: Roots, limit: Int, kept: [Ref?], address: Int) -> Bool {
+  (any index in 0..min(limit, roots.index_limit()) {
+    roots.target(index) is some(root) and reaches(heap, root, address)
+  })
+    or any target in kept {
+      target is some(object) and reaches(heap, object.address, address)
+    }
+}
+
+// The object that was at this address is still there, with the same header and fields.
+pub spec fn Heap.keeps(self, before: Heap, address: Int) -> Bool {
+  integrity.is_kept(before.space, @space, before.shapes, address)
+    and before.shapes.is_prefix_of(@shapes)
+}
+
+spec fn Heap.keeps_all(self, before: Heap) -> Bool {
+  every address: Int {
+    if before.space.marks.contains(address) { @keeps(before, address) }
+  }
+}
+
+// An object has the header and the fields that it had, apart from the reference at this index.
+pub spec fn Heap.has_same_fields(self, before: Heap, object: Ref, index: Int) -> Bool {
+  at = object.address + header_size + index * objects.reference_size
+  end = view(before.space, before.shapes).end_of(object.address)
+  @space.marks.contains(object.address)
+    and integrity.has_same_bytes(before.space.memory, @space.memory, object.address, at)
+    and integrity.has_same_bytes(
+      before.space.memory,
+      @space.memory,
+      at + objects.reference_size,
+      end,
+    )
+}
+
+spec fn Heap.holds_all(self, references: [Ref?]) -> Bool {
+  every target in references {
+    if target is some(object) { @space.marks.contains(object.address) }
+  }
+}
+
+spec fn has_marked(marks: Bitmap, heap: Objects, roots: Roots, limit: Int, kept: [Ref?]) -> Bool {
+  is_closed(heap, marks)
+    and (every address: Int {
+      marks.contains(address) == is_reached(heap, roots, limit, kept, address)
+    })
+    and (every index in 0..min(limit, roots.index_limit()) {
+      if roots.target(index) is some(root) { marks.contains(root) }
+    })
+    and every target in kept {
+      if target is some(object) { marks.contains(object.address) }
+    }
+}
+
+spec fn Heap.is_size_of(self, header: Header, size: Int) -> Bool {
+  @shapes.get(header.layout) is some(shape)
+    and size
+      == header_size
+        + (shape.references + shape.references_per_item * header.length) * objects.reference_size
+        + shape.bytes
+        + shape.bytes_per_item * header.length
+}
+
+// An object with this header is at the address, and all of its fields are zeros.
+spec fn Heap.is_blank(self, address: Int, header: Header) -> Bool {
+  end = view(@space, @shapes).end_of(address)
+  @space.marks.contains(address)
+    and end <= @space.memory.size
+    and word_at(@space.memory, address) == header.layout
+    and word_at(@space.memory, address + 4) == header.length
+    and every at in address + header_size..end { @space.memory[at] == 0 }
+}
+
+spec fn stored(target: Ref?) -> Int {
+  if target is some(object) { object.address + 1 } else { 0 }
+}
+
+proof fn Heap.reachable_are_marked(self, kept: [Ref?]) {
+  spec heap = view(@space, @shapes)
+
+  require @holds_all(kept)
+
+  claim every address: Int {
+    if @is_reachable(address, kept) { @space.marks.contains(address) and @keeps(self, address) }
+  }
+
+  prove every from: Int {
+    every to: Int {
+      if @space.marks.contains(from) and reaches(heap, from, to) { @space.marks.contains(to) }
+    }
+  } by {
+    graph.stays_inside(heap, @space.marks, from)
+  }
+}
+
+// An object that one change keeps, and then another, is kept.
+proof fn Heap.keeps_still(self, between: Heap, before: Heap, address: Int) {
+  require before.space.marks.contains(address),
+    between.keeps(before, address),
+    @keeps(between, address)
+  claim @keeps(before, address)
+
+  integrity.same_header(
+    view(before.space, before.shapes),
+    view(between.space, between.shapes),
+    address,
+  )
+}
+
+proof fn Heap.keeps_survivors(self, between: Heap, before: Heap) {
+  require @keeps_all(between)
+  claim every address: Int {
+    if before.space.marks.contains(address) and between.keeps(before, address) {
+      @keeps(before, address)
+    }
+  } by {
+    @keeps_still(between, before, address)
+  }
+}
