@@ -130,6 +130,12 @@ pub fn Heap.allocate(edit self, layout: Layout, references: [Ref?] = [], length:
 
   claim if succeeds { @layout(result) == layout and @length(result) == length }
   claim if succeeds {
+    @shapes.get(layout.number) is some(declared)
+      and @reference_count(result) == declared.references + declared.references_per_item * length
+      and @bytes(result).size == declared.bytes + declared.bytes_per_item * length
+  }
+
+  claim if succeeds {
     every index in 0..@reference_count(result) {
       @get(result, index) == if index < references.size { references[index] } else { none }
     }
@@ -218,7 +224,7 @@ pub fn Heap.reference_count(self, object: Ref) -> Size { @fields(object).referen
 
 // Returns one of an object's references. The fixed ones come first, and then those of its items.
 pub fn Heap.get(self, object: Ref, index: Int) -> Ref? {
-  claim if result is some(target) { @has(target) }
+  claim if result is some(target) { @has(target) and @refers_to(object, target) }
 
   at = @fields(object).reference_at(index)
   address = try objects.read_reference(@space.memory, at)
@@ -228,8 +234,14 @@ pub fn Heap.get(self, object: Ref, index: Int) -> Ref? {
 }
 
 pub fn Heap.set(edit self, object: Ref, index: Int, target: Ref?) {
-  claim @get(object, index) == target
-  claim @has_same_fields(old self, object, index)
+  claim @has(object)
+    and @layout(object) == (old self).layout(object)
+    and @length(object) == (old self).length(object)
+  claim every other in 0..(old self).reference_count(object) {
+    @get(object, other) == if other == index { target } else { (old self).get(object, other) }
+  }
+
+  claim @bytes(object) == (old self).bytes(object)
   claim every address: Int {
     if old @space.marks.contains(address) and address != object.address {
       @keeps(old self, address)

@@ -45,6 +45,14 @@ pub proof fn follows_reference(heap: Objects, from: Int, last: u32, at: Int, to:
   claim reaches(heap, from, to)
 
   prove heap.refers_to(last, to)
+
+  reaches_target(heap, from, last, to)
+}
+
+pub proof fn reaches_target(heap: Objects, from: Int, last: u32, to: u32) {
+  require reaches(heap, from, last), heap.refers_to(last, to)
+  claim reaches(heap, from, to)
+
   prove every steps: Steps {
     if reaches_in(heap, from, last, steps.count) { reaches(heap, from, to) }
   } by {

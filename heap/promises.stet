@@ -28,18 +28,8 @@ spec fn Heap.keeps_all(self, before: Heap) -> Bool {
   }
 }
 
-// An object has the header and the fields that it had, apart from the reference at this index.
-pub spec fn Heap.has_same_fields(self, before: Heap, object: Ref, index: Int) -> Bool {
-  at = object.address + header_size + index * objects.reference_size
-  end = view(before.space, before.shapes).end_of(object.address)
-  @space.marks.contains(object.address)
-    and integrity.has_same_bytes(before.space.memory, @space.memory, object.address, at)
-    and integrity.has_same_bytes(
-      before.space.memory,
-      @space.memory,
-      at + objects.reference_size,
-      end,
-    )
+pub spec fn Heap.refers_to(self, object: Ref, target: Ref) -> Bool {
+  view(@space, @shapes).refers_to(object.address, target.address)
 }
 
 spec fn Heap.holds_all(self, references: [Ref?]) -> Bool {
@@ -125,4 +115,44 @@ proof fn Heap.keeps_survivors(self, between: Heap, before: Heap) {
   } by {
     @keeps_still(between, before, address)
   }
+}
+
+pub proof fn Heap.reaches_target(self, object: Ref, target: Ref, kept: [Ref?]) {
+  spec heap = view(@space, @shapes)
+
+  require @is_reachable(object.address, kept), @refers_to(object, target)
+
+  claim @is_reachable(target.address, kept)
+
+  prove every from: Int {
+    if reaches(heap, from, object.address) { reaches(heap, from, target.address) }
+  } by {
+    graph.reaches_target(heap, from, object.address, target.address)
+  }
+}
+
+// An object's header and references are what they were.
+pub spec fn Heap.keeps_links(self, before: Heap, address: Int) -> Bool {
+  before.shapes.is_prefix_of(@shapes)
+    and integrity.has_same_bytes(
+      before.space.memory,
+      @space.memory,
+      address,
+      view(before.space, before.shapes).middle_of(address),
+    )
+}
+
+pub proof fn Heap.same_words(self, before: Heap, object: Ref) {
+  spec earlier = view(before.space, before.shapes)
+  spec now = view(@space, @shapes)
+
+  require before.has(object), @keeps_links(before, object.address)
+
+  claim now.middle_of(object.address) == earlier.middle_of(object.address)
+  claim now.end_of(object.address) == earlier.end_of(object.address)
+  claim every at in object.address..now.middle_of(object.address) - 3 {
+    word_at(now.memory, at) == word_at(earlier.memory, at)
+  }
+
+  integrity.same_header(earlier, now, object.address)
 }

@@ -1,0 +1,47 @@
+// Laws that put the heap's claims in terms of the calls that a program makes. This file is only
+// here for its proofs, and the package's users can't import it.
+
+import ./marksweep { Heap, Ref }
+
+// Whatever a program can get from a reachable object is reachable too.
+pub proof fn targets_are_reachable(heap: Heap, object: Ref, index: Int, kept: [Ref?]) {
+  require heap.is_reachable(object.address, kept)
+  claim if heap.get(object, index) returns some(target) { heap.is_reachable(target.address, kept) }
+
+  if heap.get(object, index) returns some(target) { heap.reaches_target(object, target, kept) }
+}
+
+// To "keep" an object is to give the same answer to every question about it.
+pub proof fn kept_objects_read_the_same(before: Heap, after: Heap, object: Ref) {
+  require before.has(object), after.keeps(before, object.address)
+  claim after.has(object)
+  claim after.layout(object) == before.layout(object)
+    and after.length(object) == before.length(object)
+  claim after.reference_count(object) == before.reference_count(object)
+  claim every index in 0..before.reference_count(object) {
+    after.get(object, index) == before.get(object, index)
+  }
+
+  claim after.bytes(object) == before.bytes(object)
+
+  after.same_words(before, object)
+}
+
+// Writing to an object's bytes changes nothing else, in that object or any other.
+pub fn write_bytes(edit heap: Heap, object: Ref, contents: [u8]) {
+  claim heap.bytes(object) == contents
+  claim heap.has(object)
+  claim heap.layout(object) == (old heap).layout(object)
+    and heap.length(object) == (old heap).length(object)
+  claim heap.reference_count(object) == (old heap).reference_count(object)
+  claim every index in 0..(old heap).reference_count(object) {
+    heap.get(object, index) == (old heap).get(object, index)
+  }
+
+  claim every other: Ref {
+    if other != object and (old heap).has(other) { heap.keeps(old heap, other.address) }
+  }
+
+  heap.bytes(object).copy_from(contents)
+  proof heap.same_words(old heap, object)
+}
