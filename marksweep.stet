@@ -302,7 +302,8 @@ pub fn Heap.collect(edit self) {
 // Sweeps every block that's still waiting. Allocation never needs this, but afterward no bytes are
 // reported as unswept.
 pub fn Heap.sweep_all(edit self) {
-  claim @stats().unswept_blocks == 0
+  claim @stats().unswept_blocks == 0 and @stats().bytes.unswept == 0
+  claim @stats().bytes.live + @stats().bytes.free + @stats().bytes.overhead == @stats().size
   claim never allocates
 
   proof @reachable_are_marked([])
@@ -311,6 +312,7 @@ pub fn Heap.sweep_all(edit self) {
 }
 
 pub fn Heap.stats(self) -> Stats {
+  claim result.size == @space.memory.size <= @max_blocks * block_size
   claim result.size
     == result.bytes.live + result.bytes.free + result.bytes.overhead + result.bytes.unswept
 

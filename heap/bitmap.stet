@@ -33,6 +33,7 @@ pub fn Bitmap.new() -> Bitmap {
 
 // Makes the bitmap cover this many blocks.
 pub fn Bitmap.cover(edit self, block_count: Size) {
+  claim every word: Int { @bits(word) == (old self).bits(word) }
   claim every address: Int { @contains(address) == (old self).contains(address) }
 
   @words.grow_to(block_count * words_per_block, 0)
@@ -45,6 +46,10 @@ pub fn Bitmap.has(self, address: u32) -> Bool {
 }
 
 pub fn Bitmap.add(edit self, address: u32) {
+  claim every word: Int {
+    word == address / word_span or @bits(word) == (old self).bits(word)
+  }
+
   claim every other: Int {
     @contains(other) == (other == granule_of(address) or (old self).contains(other))
   }
@@ -134,6 +139,19 @@ pub spec fn Bitmap.count_in_words(self, from: Int, to: Int) -> Int {
   }
 
   if to <= from { 0 } else { @count_in_words(from, to - 1) + @bits(to - 1).count_ones() }
+}
+
+pub proof fn same_count(a: Bitmap, b: Bitmap, from: Int, to: Int) {
+  require every word in from..to { a.bits(word) == b.bits(word) }
+  decreases to - from
+  claim a.count_in_words(from, to) == b.count_in_words(from, to)
+
+  if to > from { same_count(a, b, from, to - 1) }
+}
+
+pub proof fn one_bit_fewer(bits: u64) {
+  require bits != 0
+  claim (bits & (bits - 1)).count_ones() == bits.count_ones() - 1 by bits
 }
 
 // If a word has nothing outside a mask, its count says whether it has all of the mask.

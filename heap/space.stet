@@ -5,7 +5,7 @@
 // Sweeping a block wipes its unmarked slots, and only then may they be handed out. An object that's
 // too large for any slot gets a run of whole blocks.
 
-part space/owners, space/queues, space/slots
+part space/owners, space/queues, space/slots, space/totals
 
 import ./bitmap { Bitmap, is_in_word, lowest_address, word_span }
 import ./sizes {
@@ -85,6 +85,7 @@ pub fn Space.grow(edit self, count: Size) {
   @marks.cover(@blocks.size)
   @empty_blocks += count
   @usage.free += count * block_size
+  proof one_block_differs(old self, self, 0)
 }
 
 // Returns the bytes that are neither free nor waiting to be swept.
@@ -162,7 +163,9 @@ fn Space.allocate_large(edit self, size: Size, header_size: Size) -> u32? {
 }
 
 fn Space.occupy(edit self, address: u32, slot_size: Int, field_size: Int) {
+  spec before = self
   @marks.add(address)
+  proof one_block_differs(before, self, address / block_size)
   @usage.free -= slot_size
   @usage.live += field_size
   @usage.overhead += slot_size - field_size
@@ -210,8 +213,10 @@ fn Space.next_block(edit self, class: SizeClass) -> Size? {
 
   if @pools[class].first_swept is none { _ = @sweep_next(class) }
   block = @pools[class].first_swept else return @start_block(class)
+  spec before = self
   @pools[class].first_swept = @blocks[block].next
   @stages = proof_only(@stages.with_item_at(block, :unlisted))
+  proof one_block_differs(before, self, block)
   block
 }
 
@@ -289,6 +294,7 @@ fn Space.classify_all(edit self, live: Int) {
   @unswept_blocks = 0
   @usage = Usage {}
   @stages = proof_only(@stages.map(_ => Stage.unlisted))
+  proof none_unswept(@marks, @stages, sizes.max_block_count)
 
   // In reverse, so that each list starts at its lowest block.
   for block in reverse 0..@blocks.size {
@@ -296,7 +302,10 @@ fn Space.classify_all(edit self, live: Int) {
     invariant @is_linked() and @is_listed_from(block)
     invariant every pool in @pools { pool.is_idle() }
     invariant if is_placed {
-      marks_are_placed(@marks, @blocks) and @spares(old self) and @is_settled_from(block)
+      marks_are_placed(@marks, @blocks)
+        and @spares(old self)
+        and @is_settled_from(block)
+        and @usage.unswept == @unswept_bytes()
     }
 
     @classify(block)
@@ -315,8 +324,13 @@ fn Space.classify(edit self, block: Size) {
     every pool in @pools { pool.is_idle() }
   }
 
-  claim if marks_are_placed(old @marks, old @blocks) and (old self).is_settled_from(block + 1) {
-    marks_are_placed(@marks, @blocks) and @spares(old self) and @is_settled_from(block)
+  claim if marks_are_placed(old @marks, old @blocks)
+      and (old self).is_settled_from(block + 1)
+      and old @usage.unswept == (old self).unswept_bytes() {
+    marks_are_placed(@marks, @blocks)
+      and @spares(old self)
+      and @is_settled_from(block)
+      and @usage.unswept == @unswept_bytes()
   }
 
   claim total(@usage) == total(old @usage) + block_size
@@ -348,6 +362,7 @@ fn Space.classify(edit self, block: Size) {
         @blocks[block].next = replace(edit @pools[class].first_unswept, u32(block))
         @unswept_blocks += 1
         @stages = proof_only(@stages.with_item_at(block, :unswept(class)))
+        proof one_block_differs(old self, self, block)
       }
     }
   }
@@ -359,6 +374,7 @@ pub fn Space.sweep_all(edit self) {
   claim if (old self).is_sound() { @is_sound() and @spares(old self) }
   claim identical(@marks, old @marks)
   claim @unswept_blocks == 0
+  claim if (old self).is_sound() { @usage.unswept == 0 }
   claim if (old self).adds_up() { @adds_up() }
 
   for class in 0..class_count {
@@ -374,6 +390,7 @@ pub fn Space.sweep_all(edit self) {
   }
 
   prove every stage in @stages { stage is not :unswept(_) }
+  proof none_unswept(@marks, @stages, sizes.max_block_count)
 }
 
 // Sweeps one block of this size, and returns false if there was none.
@@ -398,18 +415,23 @@ fn Space.sweep_next(edit self, class: SizeClass) -> Bool {
   @unswept_blocks -= 1
   @usage.unswept -= freed
   @usage.free += freed
+  proof one_block_differs(old self, self, block)
   true
 }
 
 // Fills the gaps between a block's marked slots with zeros, and returns their total size.
 fn wipe_unmarked(edit memory: [u8], marks: Bitmap, block: Size, class: SizeClass) -> Int {
   spec fits = block < sizes.max_block_count and marks_fit(marks, block, class)
+  claim result == unused_in(marks, block, class)
   claim if fits {
     is_wiped_below(old memory, memory, marks, block, class, memory.size)
   }
 
   var gap_start = block * block_size, wiped = 0
+  spec first = block * words_per_block
   for word in block * words_per_block..(block + 1) * words_per_block {
+    invariant gap_start - wiped
+      == block * block_size + marks.count_in_words(first, word) * sizes.slot_size(class)
     invariant if fits {
       is_wiped_below(old memory, memory, marks, block, class, gap_start)
     }
@@ -418,6 +440,9 @@ fn wipe_unmarked(edit memory: [u8], marks: Bitmap, block: Size, class: SizeClass
 
     var bits = marks.word(word)
     while bits != 0 {
+      spec passed = marks.count_in_words(first, word + 1) - bits.count_ones()
+
+      invariant gap_start - wiped == block * block_size + passed * sizes.slot_size(class)
       invariant if fits {
         is_wiped_below(old memory, memory, marks, block, class, gap_start)
       }
@@ -439,6 +464,7 @@ fn wipe_unmarked(edit memory: [u8], marks: Bitmap, block: Size, class: SizeClass
         }
       }
 
+      proof bitmap.one_bit_fewer(bits)
       bits &= bits - 1
       if survivor > gap_start { memory[gap_start..survivor].fill(0) }
       wiped += survivor - gap_start

@@ -39,9 +39,11 @@ pub spec fn Space.has_given(self, before: Space, address: Int, size: Int) -> Boo
     and every at in address..address + size { @owner(at) == address and @memory[at] == 0 }
 }
 
-// Whatever a pool hands out next is a whole slot that's unmarked and blank.
+// Whatever a pool hands out next is a whole slot that's unmarked and blank, and the bytes that are
+// counted as unswept are those that sweeping will free.
 pub spec fn Space.is_sound(self) -> Bool {
   @memory.size == @blocks.size * block_size
+    and @usage.unswept == @unswept_bytes()
     and marks_are_placed(@marks, @blocks)
     and cursors_are_right(@pools, @marks, @blocks, @stages)
     and every at in 0..@memory.size {
