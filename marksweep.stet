@@ -82,7 +82,8 @@ pub type Heap {
   claim @space.block_count() <= @max_blocks
   // Each of its bytes is counted once.
   claim @space.adds_up()
-  claim @space.is_linked()
+  // It can find every unswept block, and all the room that there is.
+  claim @space.is_linked() and @space.loses_no_room()
   // Its objects don't overlap, and no root or reference in it dangles.
   claim holds_objects(@space, @shapes)
   claim every index: Int {

@@ -81,7 +81,17 @@ pub fn Bitmap.word(self, index: Size) -> u64 {
 }
 
 pub fn Bitmap.count_in_block(self, block: Size) -> Int {
+  claim if result > 0 and block < max_heap_size / block_size {
+    any address: Int { @contains(address) and address / block_size == block }
+  }
+
   claim result == @count_in_words(block * words_per_block, (block + 1) * words_per_block)
+
+  prove every word in block * words_per_block..(block + 1) * words_per_block {
+    if @bits(word) != 0 and block < max_heap_size / block_size {
+      @contains(word * word_span + @bits(word).trailing_zeros() * granule_size)
+    }
+  }
 
   @words.chunk(block, words_per_block).sum(word => word.count_ones())
 }

@@ -5,7 +5,7 @@
 // Sweeping a block wipes its unmarked slots, and only then may they be handed out. An object that's
 // too large for any slot gets a run of whole blocks.
 
-part space/owners, space/queues, space/slots, space/totals
+part space/owners, space/queues, space/room, space/slots, space/totals
 
 import ./bitmap { Bitmap, is_in_word, lowest_address, word_span }
 import ./sizes {
@@ -74,6 +74,7 @@ pub fn Space.grow(edit self, count: Size) {
   require @blocks.size + count <= sizes.max_block_count
   proved require @is_linked()
   claim @is_linked()
+  claim if (old self).is_sound() and (old self).loses_no_room() { @loses_no_room() }
   claim if (old self).is_sound() { @is_sound() and @spares(old self) }
   claim every address: Int { @marks.contains(address) == (old @marks).contains(address) }
 
@@ -109,6 +110,11 @@ pub spec fn Space.has_unswept_for(self, size: Size) -> Bool {
 pub inline fn Space.allocate(edit self, size: Size, header_size: Size) -> u32? {
   proved require @is_linked()
   claim @is_linked()
+  claim if (old self).is_sound() and (old self).loses_no_room() { @loses_no_room() }
+  claim if (old self).is_sound() and (old self).loses_no_room() and result is none {
+    not (old self).has_room(size) and not @has_room(size)
+  }
+
   claim if (old self).is_sound() { @is_sound() and @spares(old self) }
   claim if result is some(address) {
     not (old self).is_sound() or @has_given(old self, address, size)
@@ -143,9 +149,14 @@ pub inline fn Space.allocate(edit self, size: Size, header_size: Size) -> u32? {
 }
 
 fn Space.allocate_large(edit self, size: Size, header_size: Size) -> u32? {
-  proved require size > 0
+  proved require size > max_slot_size
   proved require @is_linked()
   claim @is_linked()
+  claim if (old self).is_sound() and (old self).loses_no_room() { @loses_no_room() }
+  claim if (old self).is_sound() and (old self).loses_no_room() and result is none {
+    not (old self).has_room(size) and not @has_room(size)
+  }
+
   claim if (old self).is_sound() { @is_sound() and @spares(old self) }
   claim if result is some(address) {
     not (old self).is_sound() or @has_given(old self, address, size)
@@ -156,8 +167,10 @@ fn Space.allocate_large(edit self, size: Size, header_size: Size) -> u32? {
   claim if (old self).adds_up() { @adds_up() }
 
   count = size.ceil_div(block_size)
+  proof runs_are_counted(@blocks, count)
   address = u32(try @take_run(count) * block_size)
   for edit block in @blocks[address / block_size..][..count] { block.contents = :part_of(address) }
+  proof run_is_filled(old @blocks, @blocks, address / block_size, count)
   @occupy(address, count * block_size, size - header_size)
   address
 }
@@ -175,6 +188,11 @@ fn Space.occupy(edit self, address: u32, slot_size: Int, field_size: Int) {
 fn Space.refill(edit self, class: SizeClass) -> Bool {
   proved require @is_linked()
   claim @is_linked()
+  claim if (old self).is_sound() and (old self).has_room_in(class) { @has_room_in(class) }
+  claim if (old self).is_sound() and (old self).loses_no_room() {
+    @loses_no_room() and (result or not @has_room_in(class))
+  }
+
   claim if (old self).is_sound() { @is_sound() and @spares(old self) }
   claim identical(@marks, old @marks)
   claim if result { @pools[class].free_bits != 0 }
@@ -184,6 +202,8 @@ fn Space.refill(edit self, class: SizeClass) -> Bool {
   while @pools[class].free_bits == 0 {
     invariant @is_linked()
     invariant if (old self).is_sound() { @is_sound() and @spares(old self) }
+    invariant if (old self).is_sound() and (old self).loses_no_room() { @loses_no_room() }
+    invariant if (old self).is_sound() and (old self).has_room_in(class) { @has_room_in(class) }
 
     if @pools[class].words_left > 0 {
       @pools[class].word += 1
@@ -205,6 +225,18 @@ fn Space.refill(edit self, class: SizeClass) -> Bool {
 fn Space.next_block(edit self, class: SizeClass) -> Size? {
   proved require @is_linked()
   claim @is_linked()
+  claim if (old self).is_sound() and (old self).has_room_in(class) { @has_room_in(class) }
+  claim if (old self).is_sound() and (old self).loses_no_room() {
+    @loses_no_block() and @loses_no_slot(result)
+  }
+
+  claim if (old self).is_sound()
+      and (old self).loses_no_room()
+      and result is none
+      and old @pools[class].is_idle() {
+    not @has_room_in(class)
+  }
+
   claim if (old self).is_sound() { @is_sound() and @spares(old self) }
   claim identical(@marks, old @marks)
   claim if result is some(block) { is_open(@blocks, @stages, block, class) }
@@ -224,6 +256,15 @@ fn Space.next_block(edit self, class: SizeClass) -> Size? {
 fn Space.start_block(edit self, class: SizeClass) -> Size? {
   proved require @is_linked()
   claim @is_linked()
+  claim if (old self).is_sound() and (old self).has_room_in(class) { @has_room_in(class) }
+  claim if (old self).is_sound() and (old self).loses_no_room() {
+    @loses_no_block() and @loses_no_slot(result)
+  }
+
+  claim if (old self).loses_no_room() and result is none {
+    every block in @blocks { block.contents is not :empty }
+  }
+
   claim if (old self).is_sound() { @is_sound() and @spares(old self) }
   claim identical(@marks, old @marks)
   claim if result is some(block) { is_open(@blocks, @stages, block, class) }
@@ -232,6 +273,7 @@ fn Space.start_block(edit self, class: SizeClass) -> Size? {
 
   block = try @take_run(1)
   @blocks[block].contents = :slots(class)
+  prove is_unused_slot(@marks, @blocks, class, block * block_size) or not (old self).is_sound()
   @usage.free -= sizes.tail_size(class)
   @usage.overhead += sizes.tail_size(class)
   block
@@ -248,17 +290,15 @@ fn Space.take_run(edit self, count: Size) -> Size? {
   first
 }
 
-spec fn is_empty_run(blocks: [Block], first: Int, count: Int) -> Bool {
-  0 <= first
-    and first + count <= blocks.size
-    and every block in first..first + count { blocks[block].contents is :empty }
-}
-
 fn find_run(blocks: [Block], from: Size, count: Size) -> Size? {
-  claim if result is some(first) { is_empty_run(blocks, first, count) }
+  claim if result is some(first) { from <= first and is_empty_run(blocks, first, count) }
+  claim every start in from..(result else blocks.size) { not is_empty_run(blocks, start, count) }
 
   var first = from
   while first + count <= blocks.size {
+    invariant from <= first
+      and every start in from..first { not is_empty_run(blocks, start, count) }
+
     run = blocks[first..first + count]
     last_used = run.find_last_where(block => block.contents is not :empty) else return first
     first += last_used + 1
@@ -284,6 +324,8 @@ fn Space.classify_all(edit self, live: Int) {
     old @memory.size == old @blocks.size * block_size and marks_are_placed(old @marks, old @blocks)
   proved require @stages.size == @blocks.size <= sizes.max_block_count
   claim @is_linked()
+  claim if is_placed and old @search_starts.size == old @blocks.size { @loses_no_room() }
+  claim @has_reclaimed_from(0)
   claim if is_placed { @is_sound() and @spares(old self) }
   claim identical(@marks, old @marks) and @memory == old @memory
   claim if (old self).adds_up() { @adds_up() }
@@ -300,6 +342,7 @@ fn Space.classify_all(edit self, live: Int) {
   for block in reverse 0..@blocks.size {
     invariant total(@usage) == (@blocks.size - block) * block_size
     invariant @is_linked() and @is_listed_from(block)
+    invariant @empty_blocks == empty_count(@blocks[block..]) and @has_reclaimed_from(block)
     invariant every pool in @pools { pool.is_idle() }
     invariant if is_placed {
       marks_are_placed(@marks, @blocks)
@@ -314,12 +357,25 @@ fn Space.classify_all(edit self, live: Int) {
   // So far, the whole of each marked slot or run has been counted as overhead.
   @usage.overhead -= live
   @usage.live = live
+  prove if is_placed {
+    every class: SizeClass {
+      every address: Int {
+        if is_unused_slot(@marks, @blocks, class, address) {
+          is_garbage(@marks, address / block_size, class, address)
+            and not is_free(@marks, @blocks, @stages, address)
+        }
+      }
+    }
+  }
 }
 
 // Finds from its marks whether a block is empty, full or waiting to be swept.
 fn Space.classify(edit self, block: Size) {
   proved require @is_linked() and block < @blocks.size and @is_listed_from(block + 1)
   claim @is_linked() and @is_listed_from(block)
+  claim @blocks.size == old @blocks.size and @blocks[block + 1..] == (old @blocks)[block + 1..]
+  claim @empty_blocks == old @empty_blocks + Int(@blocks[block].contents is :empty)
+  claim if (old self).has_reclaimed_from(block + 1) { @has_reclaimed_from(block) }
   claim if every pool in old @pools { pool.is_idle() } {
     every pool in @pools { pool.is_idle() }
   }
@@ -371,6 +427,7 @@ fn Space.classify(edit self, block: Size) {
 pub fn Space.sweep_all(edit self) {
   proved require @is_linked()
   claim @is_linked()
+  claim if (old self).is_sound() and (old self).loses_no_room() { @loses_no_room() }
   claim if (old self).is_sound() { @is_sound() and @spares(old self) }
   claim identical(@marks, old @marks)
   claim @unswept_blocks == 0
@@ -381,8 +438,10 @@ pub fn Space.sweep_all(edit self) {
     invariant @is_linked()
     invariant every done in 0..class { @pools[done].first_unswept is none }
     invariant if (old self).is_sound() { @is_sound() and @spares(old self) }
+    invariant if (old self).is_sound() and (old self).loses_no_room() { @loses_no_room() }
 
     while @sweep_next(SizeClass(class)) {
+      invariant if (old self).is_sound() and (old self).loses_no_room() { @loses_no_room() }
       invariant @is_linked()
       invariant every done in 0..class { @pools[done].first_unswept is none }
       invariant if (old self).is_sound() { @is_sound() and @spares(old self) }
@@ -397,6 +456,9 @@ pub fn Space.sweep_all(edit self) {
 fn Space.sweep_next(edit self, class: SizeClass) -> Bool {
   proved require @is_linked()
   claim @is_linked()
+  claim if (old self).is_sound() and (old self).loses_no_room() { @loses_no_room() }
+  claim if (old self).has_room_in(class) { @has_room_in(class) }
+  claim @pools[class].is_idle() == old @pools[class].is_idle()
   claim if (old self).is_sound() { @is_sound() and @spares(old self) }
   claim identical(@marks, old @marks)
   claim if result { @pools[class].first_swept is not none } else { identical(self, old self) }
