@@ -96,6 +96,9 @@ pub type Heap {
       if (old self).is_reachable(address, []) { @keeps(old self, address) }
     }
   }
+  // Only an allocation grows it, and only that or a full sweep sweeps a block.
+  claim every pub method except [allocate, bytes] { @space.memory.size == old @space.memory.size }
+  claim every pub method except [allocate, sweep_all, bytes] { Space.sweep_next never called }
 
 pub fn Heap.new(options: Options = Options {}) -> Heap {
   marker = Marker.new(options.mark_stack_size)
@@ -121,6 +124,20 @@ pub fn Heap.declare(edit self, shape: Shape) -> Layout {
 // but any other Ref that's needed afterward has to be reachable from a root.
 pub fn Heap.allocate(edit self, layout: Layout, references: [Ref?] = [], length: Size = 0) -> Ref
     fails OutOfMemory {
+  spec needed = (old self).size_of(layout, length)
+
+  // The heap grows only if none of its blocks, swept or not, could take the object. If one could at
+  // the start, there's no collection either.
+  claim before Space.grow(full, _) { full.is_full_for(needed) }
+
+  claim if (old @space).has_room(needed) {
+    succeeds and @space.memory.size == old @space.memory.size and @collections == old @collections
+  }
+
+  // It sweeps only blocks of the object's own size.
+  claim before Space.sweep_next(_, class) { sizes.is_class_for(needed, class) }
+
+  // It keeps what's reachable, even if it fails, and the new object is just what was asked for.
   claim every address: Int {
     if (old self).is_reachable(address, references) { @keeps(old self, address) }
   }
@@ -294,6 +311,7 @@ pub fn Heap.remove_root(edit self, take root: Root) {
 // Marks everything that the roots reach. The rest is swept later, as allocations need its slots.
 pub fn Heap.collect(edit self) {
   claim every object: Ref { @has(object) == (old self).is_reachable(object.address, []) }
+  claim @space.has_reclaimed_from(0)
   claim never allocates
   claim @space.memory == old @space.memory
 
@@ -338,7 +356,7 @@ fn Heap.collect_keeping(edit self, kept: [Ref?]) {
     if @space.marks.contains(address) { @keeps(old self, address) }
   }
 
-  claim @holds_all(kept)
+  claim @holds_all(kept) and @space.has_reclaimed_from(0)
   claim never allocates
   claim @space.memory == old @space.memory
 
@@ -390,12 +408,15 @@ fn mark_all(
 // Makes a blank object, unless the space has no room for it.
 inline fn Heap.place(edit self, header: Header, size: Size) -> u32? {
   proved require @is_size_of(header, size)
+  claim before Space.sweep_next(_, class) { sizes.is_class_for(size, class) }
   claim @keeps_all(old self)
   claim if result is some(address) {
     @is_blank(address, header) and not old @space.marks.contains(address)
   } else {
-    not @space.has_unswept_for(size)
+    not (old @space).has_room(size) and @space.is_full_for(size)
   }
+
+  claim @space.memory.size == old @space.memory.size and @collections == old @collections
 
   address = @space.allocate(size, header_size) else {
     proof integrity.spared_objects(old @space, @space, @shapes)
@@ -410,8 +431,10 @@ inline fn Heap.place(edit self, header: Header, size: Size) -> u32? {
 
 // Collects or grows for a request that the space has just refused, and then allocates it.
 fn Heap.make_room(edit self, header: Header, size: Size, kept: [Ref?]) -> u32 fails OutOfMemory {
-  proved require not @space.has_unswept_for(size)
+  proved require @space.is_full_for(size)
   proved require @is_size_of(header, size) and @holds_all(kept)
+  claim before Space.grow(full, _) { full.is_full_for(size) }
+  claim before Space.sweep_next(_, class) { sizes.is_class_for(size, class) }
   claim every address: Int {
     if (old self).is_reachable(address, kept) { @keeps(old self, address) }
   }
@@ -444,8 +467,10 @@ fn Heap.make_room(edit self, header: Header, size: Size, kept: [Ref?]) -> u32 fa
 
 // Grows the heap and allocates in the new part, or does nothing if the limit is too low for that.
 fn Heap.grow_for(edit self, header: Header, size: Size) -> u32? {
-  proved require not @space.has_unswept_for(size)
+  proved require @space.is_full_for(size)
   proved require @is_size_of(header, size)
+  claim before Space.grow(full, _) { full.is_full_for(size) }
+  claim before Space.sweep_next(_, class) { sizes.is_class_for(size, class) }
   claim if result is some(address) {
     @keeps_all(old self) and @is_blank(address, header) and not old @space.marks.contains(address)
   } else {

@@ -51,13 +51,15 @@ spec fn has_marked(marks: Bitmap, heap: Objects, roots: Roots, limit: Int, kept:
     }
 }
 
+// The size of an object with its header, or 0 if there's no such layout.
+pub spec fn Heap.size_of(self, layout: Layout, length: Int) -> Int {
+  shape = @shapes.get(layout.number) else return 0
+  references = shape.references + shape.references_per_item * length
+  header_size + references * objects.reference_size + shape.bytes + shape.bytes_per_item * length
+}
+
 spec fn Heap.is_size_of(self, header: Header, size: Int) -> Bool {
-  @shapes.get(header.layout) is some(shape)
-    and size
-      == header_size
-        + (shape.references + shape.references_per_item * header.length) * objects.reference_size
-        + shape.bytes
-        + shape.bytes_per_item * header.length
+  header.layout < @shapes.size and size == @size_of(Layout { number: header.layout }, header.length)
 }
 
 // An object with this header is at the address, and all of its fields are zeros.

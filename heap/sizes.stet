@@ -71,6 +71,10 @@ fn build_start_masks() -> List<u64> {
 
 // The claims about slots are written in these terms.
 
+pub spec fn is_class_for(size: Int, class: SizeClass) -> Bool {
+  1 <= size <= max_slot_size and class == class_for(size)
+}
+
 pub spec fn is_slot_start(class: SizeClass, address: Int) -> Bool {
   opaque
 

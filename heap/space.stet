@@ -100,11 +100,6 @@ pub fn Space.missing_blocks(self, size: Size) -> Size {
   count - (last.size - last_used - 1)
 }
 
-// Says whether a block is waiting to be swept for objects of this size.
-pub spec fn Space.has_unswept_for(self, size: Size) -> Bool {
-  1 <= size <= max_slot_size and @stages.has(:unswept(sizes.class_for(size)))
-}
-
 // Returns the address of `size` bytes of zeros, or none if there's no room. The first
 // `header_size` of them count as overhead.
 pub inline fn Space.allocate(edit self, size: Size, header_size: Size) -> u32? {
@@ -112,7 +107,7 @@ pub inline fn Space.allocate(edit self, size: Size, header_size: Size) -> u32? {
   claim @is_linked()
   claim if (old self).is_sound() and (old self).loses_no_room() { @loses_no_room() }
   claim if (old self).is_sound() and (old self).loses_no_room() and result is none {
-    not (old self).has_room(size) and not @has_room(size)
+    not (old self).has_room(size) and @is_full_for(size)
   }
 
   claim if (old self).is_sound() { @is_sound() and @spares(old self) }
@@ -122,7 +117,7 @@ pub inline fn Space.allocate(edit self, size: Size, header_size: Size) -> u32? {
     identical(@marks, old @marks)
   }
 
-  claim if result is none { not @has_unswept_for(size) }
+  claim before Space.sweep_next(_, class) { sizes.is_class_for(size, class) }
   claim if (old self).adds_up() { @adds_up() }
 
   if size > max_slot_size { return @allocate_large(size, header_size) }
@@ -154,7 +149,7 @@ fn Space.allocate_large(edit self, size: Size, header_size: Size) -> u32? {
   claim @is_linked()
   claim if (old self).is_sound() and (old self).loses_no_room() { @loses_no_room() }
   claim if (old self).is_sound() and (old self).loses_no_room() and result is none {
-    not (old self).has_room(size) and not @has_room(size)
+    not (old self).has_room(size) and @is_full_for(size)
   }
 
   claim if (old self).is_sound() { @is_sound() and @spares(old self) }
@@ -197,6 +192,7 @@ fn Space.refill(edit self, class: SizeClass) -> Bool {
   claim identical(@marks, old @marks)
   claim if result { @pools[class].free_bits != 0 }
   claim result or @pools[class].first_unswept is none
+  claim before Space.sweep_next(_, swept) { swept == class }
   claim if (old self).adds_up() { @adds_up() }
 
   while @pools[class].free_bits == 0 {
@@ -241,6 +237,7 @@ fn Space.next_block(edit self, class: SizeClass) -> Size? {
   claim identical(@marks, old @marks)
   claim if result is some(block) { is_open(@blocks, @stages, block, class) }
   claim if result is none { @pools[class].first_unswept is none }
+  claim before Space.sweep_next(_, swept) { swept == class }
   claim if (old self).adds_up() { @adds_up() }
 
   if @pools[class].first_swept is none { _ = @sweep_next(class) }

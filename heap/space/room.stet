@@ -2,6 +2,12 @@
 
 part of space
 
+// The heap may grow for a request only if this is true.
+pub spec fn Space.is_full_for(self, size: Int) -> Bool {
+  not @has_room(size)
+    and not (any stage in @stages { stage is :unswept(class) and sizes.is_class_for(size, class) })
+}
+
 // Says whether any block could take this many bytes, whether or not it has been swept. This looks
 // at the blocks and their marks, and not at the lists or the counts that `allocate` goes by.
 pub spec fn Space.has_room(self, size: Int) -> Bool {
