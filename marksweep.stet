@@ -312,6 +312,7 @@ pub fn Heap.remove_root(edit self, take root: Root) {
 pub fn Heap.collect(edit self) {
   claim every object: Ref { @has(object) == (old self).is_reachable(object.address, []) }
   claim @space.has_reclaimed_from(0)
+  claim terminates
   claim never allocates
   claim @space.memory == old @space.memory
 

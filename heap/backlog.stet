@@ -35,6 +35,7 @@ pub fn Backlog.cover(edit self, block_count: Size) {
 }
 
 pub fn Backlog.add(edit self, address: u32) {
+  claim @waiting.ones() <= (old @waiting).ones() + 1
   claim every other: Int {
     @waiting.contains(other) == (other == granule_of(address) or (old @waiting).contains(other))
   }
@@ -49,6 +50,7 @@ pub fn Backlog.add(edit self, address: u32) {
 }
 
 pub fn Backlog.pop(edit self) -> u32? {
+  claim @waiting.ones() + Int(result is not none) <= (old @waiting).ones()
   claim if result is some(address) { (old @waiting).contains(address) } else { @waiting.is_empty() }
   claim every other: Int {
     @waiting.contains(other) == ((old @waiting).contains(other) and result != other)

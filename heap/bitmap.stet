@@ -19,6 +19,19 @@ pub spec fn Bitmap.contains(self, address: Int) -> Bool {
     and has_bit(word, address / granule_size % 64)
 }
 
+// How many bits are set, and how many aren't.
+pub spec fn Bitmap.ones(self) -> Int {
+  claim result >= 0
+
+  @words.sum(word => word.count_ones())
+}
+
+pub spec fn Bitmap.zeros(self) -> Int {
+  claim result >= 0
+
+  @words.sum(word => 64 - word.count_ones())
+}
+
 pub spec fn Bitmap.is_empty(self) -> Bool {
   every address: Int { not @contains(address) }
 }
@@ -46,6 +59,8 @@ pub fn Bitmap.has(self, address: u32) -> Bool {
 }
 
 pub fn Bitmap.add(edit self, address: u32) {
+  claim @ones() <= (old self).ones() + 1
+  claim if not (old self).has(address) { @zeros() < (old self).zeros() }
   claim every word: Int {
     word == address / word_span or @bits(word) == (old self).bits(word)
   }
@@ -58,6 +73,7 @@ pub fn Bitmap.add(edit self, address: u32) {
 }
 
 pub fn Bitmap.remove(edit self, address: u32) {
+  claim if (old self).has(address) { @ones() < (old self).ones() }
   claim every other: Int {
     @contains(other) == (other != granule_of(address) and (old self).contains(other))
   }

@@ -40,6 +40,7 @@ pub fn Marker.mark(edit self, root: u32, heap: Objects, edit marks: Bitmap) -> I
     }
   }
 
+  claim terminates
   claim never allocates
 
   proof graph.reaches_itself(heap, root)
@@ -58,9 +59,11 @@ pub fn Marker.mark(edit self, root: u32, heap: Objects, edit marks: Bitmap) -> I
 
     invariant 0 <= scanned <= entered <= scanned + ring_size and 0 <= depth <= @stack.size
     invariant entered > scanned or (depth == 0 and @backlog.waiting.is_empty())
+    decreases work.size() + marks.zeros()
     invariant if is_ready { has_only_added(heap, root, old marks, marks) }
     invariant if is_ready { is_tracked(heap, root, marks, work, none) }
 
+    spec left = work.size() + marks.zeros()
     source = ring[scanned & (ring_size - 1)]
     fields = heap.fields(source)
     scanned += 1
@@ -69,6 +72,7 @@ pub fn Marker.mark(edit self, root: u32, heap: Objects, edit marks: Bitmap) -> I
       spec rest = @work(ring, scanned, entered, depth)
 
       invariant 0 <= depth <= @stack.size
+      invariant rest.size() + marks.zeros() < left
       invariant if is_ready { has_only_added(heap, root, old marks, marks) }
       invariant if is_ready { is_tracked(heap, root, marks, rest, source) }
       invariant if is_ready { is_scanned_up_to(heap, marks, source, at) }
@@ -92,6 +96,7 @@ pub fn Marker.mark(edit self, root: u32, heap: Objects, edit marks: Bitmap) -> I
       spec rest = @work(ring, scanned, entered, depth)
 
       invariant 0 <= scanned <= entered <= scanned + ring_size and 0 <= depth <= @stack.size
+      invariant rest.size() + marks.zeros() < left
       invariant if is_ready { is_tracked(heap, root, marks, rest, none) }
 
       object = if depth > 0 {
@@ -125,6 +130,8 @@ spec data Work {
 inline spec fn Marker.work(self, ring: [u32], scanned: Int, entered: Int, depth: Int) -> Work {
   Work { ring, scanned, entered, stack: @stack, depth, backlog: @backlog.waiting }
 }
+
+spec fn Work.size(self) -> Int { @entered - @scanned + @depth + @backlog.ones() }
 
 spec fn Work.has(self, address: Int) -> Bool {
   is_in_ring(@ring, @scanned, @entered, address)
