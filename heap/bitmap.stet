@@ -19,6 +19,8 @@ pub spec fn Bitmap.contains(self, address: Int) -> Bool {
     and has_bit(word, address / granule_size % 64)
 }
 
+pub spec fn Bitmap.word_count(self) -> Int { @words.size }
+
 // How many bits are set, and how many aren't.
 pub spec fn Bitmap.ones(self) -> Int {
   claim result >= 0
@@ -39,13 +41,14 @@ pub spec fn Bitmap.is_empty(self) -> Bool {
 pub inline spec fn granule_of(address: Int) -> Int { address - address % granule_size }
 
 pub fn Bitmap.new() -> Bitmap {
-  claim result.is_empty()
+  claim result.is_empty() and result.word_count() == 0
 
   Bitmap {}
 }
 
 // Makes the bitmap cover this many blocks.
 pub fn Bitmap.cover(edit self, block_count: Size) {
+  claim @word_count() == max((old self).word_count(), block_count * words_per_block)
   claim every word: Int { @bits(word) == (old self).bits(word) }
   claim every address: Int { @contains(address) == (old self).contains(address) }
 

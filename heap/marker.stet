@@ -23,6 +23,8 @@ pub type Marker {
 
 pub fn Marker.new(stack_size: Size) -> Marker { Marker { stack: List.filled(stack_size, 0) } }
 
+pub spec fn Marker.covered_blocks(self) -> Int { @backlog.covered_blocks() }
+
 // Gets ready for a heap of this many blocks. Nothing else takes memory.
 pub fn Marker.cover(edit self, block_count: Size) { @backlog.cover(block_count) }
 
