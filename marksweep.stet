@@ -193,6 +193,8 @@ pub fn Heap.allocate(edit self, layout: Layout, references: [Ref?] = [], length:
   prove @holds_all(references)
   for index, target in references {
     invariant holds_objects(@space, @shapes) and @space.has_tables_of(blank.space)
+
+    // Only the references so far have been written.
     invariant objects.differs_only_in(
       blank.space.memory,
       @space.memory,
@@ -248,7 +250,6 @@ pub fn Heap.get(self, object: Ref, index: Int) -> Ref? {
 
   at = @fields(object).reference_at(index)
   address = try objects.read_reference(@space.memory, at)
-  prove view(@space, @shapes).has_reference_at(object.address, at)
   prove view(@space, @shapes).refers_to(object.address, address)
   Ref { address }
 }
@@ -461,11 +462,7 @@ fn Heap.make_room(edit self, header: Header, size: Size, kept: [Ref?]) -> u32 fa
     return address
   }
 
-  spec refused = self
-  proof @keeps_survivors(collected, old self)
-  address = @grow_for(header, size) else fail OutOfMemory {}
-  proof @keeps_survivors(refused, old self)
-  address
+  @grow_for(header, size) else fail OutOfMemory {}
 }
 
 // Grows the heap and allocates in the new part, or does nothing if the limit is too low for that.

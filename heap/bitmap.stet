@@ -170,19 +170,6 @@ pub spec fn Bitmap.count_in_words(self, from: Int, to: Int) -> Int {
   if to <= from { 0 } else { @count_in_words(from, to - 1) + @bits(to - 1).count_ones() }
 }
 
-pub proof fn same_count(a: Bitmap, b: Bitmap, from: Int, to: Int) {
-  require every word in from..to { a.bits(word) == b.bits(word) }
-  decreases to - from
-  claim a.count_in_words(from, to) == b.count_in_words(from, to)
-
-  if to > from { same_count(a, b, from, to - 1) }
-}
-
-pub proof fn one_bit_fewer(bits: u64) {
-  require bits != 0
-  claim (bits & (bits - 1)).count_ones() == bits.count_ones() - 1 by bits
-}
-
 // If a word has nothing outside a mask, its count says whether it has all of the mask.
 pub proof fn compare_word(bitmap: Bitmap, word: Size, mask: u64) {
   require word < max_heap_size / word_span
@@ -195,10 +182,6 @@ pub proof fn compare_word(bitmap: Bitmap, word: Size, mask: u64) {
     every address: Int {
       if is_in_word(word, mask, address) { bitmap.contains(address) }
     }
-  }
-
-  prove every bit in 0..64 {
-    has_bit(bitmap.bits(word), bit) == bitmap.contains((word * 64 + bit) * granule_size)
   }
 
   fewer_bits(bitmap.bits(word), mask)

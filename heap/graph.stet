@@ -33,18 +33,12 @@ pub spec fn is_closed(heap: Objects, marks: Bitmap) -> Bool {
   }
 }
 
-pub proof fn reaches_itself(heap: Objects, address: Int) {
-  claim reaches(heap, address, address)
-
-  prove reaches_in(heap, address, address, Steps { count: 0 }.count)
-}
+pub proof fn reaches_itself(heap: Objects, address: Int) { claim reaches(heap, address, address) }
 
 pub proof fn follows_reference(heap: Objects, from: Int, last: u32, at: Int, to: u32) {
   require reaches(heap, from, last), heap.has_reference_at(last, at)
   require word_at(heap.memory, at) == to + 1
   claim reaches(heap, from, to)
-
-  prove heap.refers_to(last, to)
 
   reaches_target(heap, from, last, to)
 }

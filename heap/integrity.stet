@@ -53,13 +53,6 @@ pub proof fn same_references(before: Objects, after: Objects, address: Int) {
   claim every target: Int {
     after.refers_to(address, target) == before.refers_to(address, target)
   }
-
-  same_header(before, after, address)
-  prove every at in address..before.middle_of(address) {
-    if before.has_reference_at(address, at) {
-      word_at(after.memory, at) == word_at(before.memory, at)
-    }
-  }
 }
 
 // Says whether an object is still there, with all of its bytes.
@@ -82,7 +75,6 @@ pub proof fn spared_objects(before: Space, after: Space, shapes: [Shape]) {
         and is_scanned(view(after, shapes), after.marks, address)
     }
   } by {
-    prove is_kept(before, after, shapes, address)
     same_references(view(before, shapes), view(after, shapes), address)
   }
 }
@@ -152,7 +144,6 @@ pub proof fn other_objects(
         and is_scanned(view(after, shapes), after.marks, address)
     }
   } by {
-    prove is_kept(before, after, shapes, address)
     same_references(view(before, shapes), view(after, shapes), address)
   }
 }
@@ -224,13 +215,8 @@ pub proof fn header_written(
     if before.marks.contains(address) { is_kept(before, after, shapes, address) }
   }
 
-  prove after.spares(before)
-
   spared_objects(before, after, shapes)
-  prove after.is_sound()
   prove every at in object..object + size {
     if view(after, shapes).has_reference_at(object, at) { word_at(after.memory, at) == 0 }
   }
-
-  prove is_whole(after, shapes, object) and is_scanned(view(after, shapes), after.marks, object)
 }

@@ -108,8 +108,6 @@ pub proof fn slots_are_apart(class: SizeClass, low: Int, high: Int) {
 
   about is_slot_start(class, low), is_slot_start(class, high)
   claim low + slot_size(class) <= high
-
-  cases class
 }
 
 // The number of slots that start in a block's first words.
@@ -125,7 +123,4 @@ pub spec fn count_starts(class: SizeClass, words: Int) -> Int {
 
 pub proof fn starts_add_up(class: SizeClass) {
   claim count_starts(class, words_per_block) == slots_per_block(class)
-
-  unfold count_starts(class, words_per_block) 9
-  cases class
 }

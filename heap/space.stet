@@ -196,10 +196,8 @@ fn Space.refill(edit self, class: SizeClass) -> Bool {
   claim if (old self).adds_up() { @adds_up() }
 
   while @pools[class].free_bits == 0 {
-    invariant @is_linked()
     invariant if (old self).is_sound() { @is_sound() and @spares(old self) }
     invariant if (old self).is_sound() and (old self).loses_no_room() { @loses_no_room() }
-    invariant if (old self).is_sound() and (old self).has_room_in(class) { @has_room_in(class) }
 
     if @pools[class].words_left > 0 {
       @pools[class].word += 1
@@ -293,8 +291,8 @@ fn find_run(blocks: [Block], from: Size, count: Size) -> Size? {
 
   var first = from
   while first + count <= blocks.size {
-    invariant from <= first
-      and every start in from..first { not is_empty_run(blocks, start, count) }
+    // Each run that's been skipped has a used block in it.
+    invariant every start in from..first { not is_empty_run(blocks, start, count) }
 
     run = blocks[first..first + count]
     last_used = run.find_last_where(block => block.contents is not :empty) else return first
@@ -491,6 +489,8 @@ fn wipe_unmarked(edit memory: [u8], marks: Bitmap, block: Size, class: SizeClass
   for word in block * words_per_block..(block + 1) * words_per_block {
     invariant gap_start - wiped
       == block * block_size + marks.count_in_words(first, word) * sizes.slot_size(class)
+
+    // Everything below the current gap has been swept, and nothing above it has been touched.
     invariant if fits {
       is_wiped_below(old memory, memory, marks, block, class, gap_start)
     }
@@ -517,13 +517,6 @@ fn wipe_unmarked(edit memory: [u8], marks: Bitmap, block: Size, class: SizeClass
         every at in gap_start..survivor { is_garbage(marks, block, class, at) }
       }
 
-      prove if fits {
-        every at in survivor..survivor + sizes.slot_size(class) {
-          slot_around(class, at) == survivor
-        }
-      }
-
-      proof bitmap.one_bit_fewer(bits)
       bits &= bits - 1
       if survivor > gap_start { memory[gap_start..survivor].fill(0) }
       wiped += survivor - gap_start
@@ -532,10 +525,6 @@ fn wipe_unmarked(edit memory: [u8], marks: Bitmap, block: Size, class: SizeClass
   }
 
   end = (block + 1) * block_size - sizes.tail_size(class)
-  prove if fits {
-    every at in gap_start..end { is_garbage(marks, block, class, at) }
-  }
-
   memory[gap_start..end].fill(0)
   wiped + end - gap_start
 }

@@ -103,8 +103,4 @@ spec fn has_filled(before: [Block], after: [Block], first: Int, count: Int) -> B
 proof fn run_is_filled(before: [Block], after: [Block], first: Int, count: Int) {
   require count >= 0, has_filled(before, after, first, count)
   claim empty_count(after) == empty_count(before) - count
-
-  prove every end in 0..after.size + 1 {
-    empty_count(after[..end]) == empty_count(before[..end]) - (end - first).clamp(0, count)
-  }
 }

@@ -94,7 +94,6 @@ proof fn counts_of_words(marks: Bitmap, block: Size, class: SizeClass, words: In
     counts_of_words(marks, block, class, words - 1)
     word = first + words - 1
     starts = sizes.slot_starts(class, word)
-    prove starts == sizes.slot_starts(class, words - 1)
     bitmap.compare_word(marks, word, starts)
   }
 }

@@ -49,13 +49,6 @@ proof fn one_block_differs(before: Space, after: Space, block: Int) {
     other == block
       or unswept_in(after.marks, after.stages, other)
         == unswept_in(before.marks, before.stages, other)
-  } by {
-    bitmap.same_count(
-      before.marks,
-      after.marks,
-      other * words_per_block,
-      (other + 1) * words_per_block,
-    )
   }
 
   prove every end in 0..sizes.max_block_count + 1 {
