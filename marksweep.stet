@@ -98,6 +98,10 @@ pub type Heap {
       if (old self).is_reachable(address, []) { @keeps(old self, address) }
     }
   }
+  // A root keeps its target until the program changes it.
+  claim every pub method except [add_root, set_root, remove_root, bytes] {
+    identical(@roots, old @roots)
+  }
   // Only an allocation grows it, and only that or a full sweep sweeps a block.
   claim every pub method except [allocate, bytes] { @space.memory.size == old @space.memory.size }
   claim every pub method except [allocate, sweep_all, bytes] { Space.sweep_next never called }
@@ -237,15 +241,28 @@ pub fn Heap.allocate(edit self, layout: Layout, references: [Ref?] = [], length:
 // only until another takes its place.
 pub fn Heap.has(self, object: Ref) -> Bool { @space.marks.has(object.address) }
 
-pub fn Heap.layout(self, object: Ref) -> Layout { Layout { number: @header(object).layout } }
+pub fn Heap.layout(self, object: Ref) -> Layout {
+  claim @has(object)
+
+  Layout { number: @header(object).layout }
+}
 
 // Returns the number of items that the object was allocated with.
-pub fn Heap.length(self, object: Ref) -> Size { @header(object).length }
+pub fn Heap.length(self, object: Ref) -> Size {
+  claim @has(object)
 
-pub fn Heap.reference_count(self, object: Ref) -> Size { @fields(object).reference_count() }
+  @header(object).length
+}
+
+pub fn Heap.reference_count(self, object: Ref) -> Size {
+  claim @has(object)
+
+  @fields(object).reference_count()
+}
 
 // Returns one of an object's references. The fixed ones come first, and then those of its items.
 pub fn Heap.get(self, object: Ref, index: Int) -> Ref? {
+  claim @has(object)
   claim if result is some(target) { @has(target) and @refers_to(object, target) }
 
   at = @fields(object).reference_at(index)
@@ -361,6 +378,7 @@ fn Heap.collect_keeping(edit self, kept: [Ref?]) {
   }
 
   claim @holds_all(kept) and @space.has_reclaimed_from(0)
+  claim terminates
   claim never allocates
   claim @space.memory == old @space.memory
 
@@ -509,6 +527,10 @@ fn Heap.address_of(self, target: Ref?) -> u32? {
 }
 
 fn Heap.header(self, object: Ref) -> Header {
+  claim @has(object)
+  claim result.layout == word_at(@space.memory, object.address)
+    and result.length == word_at(@space.memory, object.address + 4)
+
   @check(object)
   objects.read_header(@space.memory, object.address)
 }

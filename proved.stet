@@ -11,6 +11,14 @@ pub proof fn targets_are_reachable(heap: Heap, object: Ref, index: Int, kept: [R
   if heap.get(object, index) returns some(target) { heap.reaches_target(object, target, kept) }
 }
 
+// So are the references that it passes to `allocate`.
+pub proof fn given_references_are_reachable(heap: Heap, kept: [Ref?], object: Ref) {
+  require kept.has(object)
+  claim heap.is_reachable(object.address, kept)
+
+  heap.reaches_itself(object)
+}
+
 // To "keep" an object is to give the same answer to every question about it.
 pub proof fn kept_objects_read_the_same(before: Heap, after: Heap, object: Ref) {
   require before.has(object), after.keeps(before, object.address)
