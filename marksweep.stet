@@ -82,8 +82,8 @@ pub type Heap {
   claim @space.block_count() <= @max_blocks
   // Each of its bytes is counted once.
   claim @space.adds_up()
-  // It can find every unswept block, and all the room that there is.
-  claim @space.is_linked() and @space.loses_no_room()
+  // It can find all the room that there is.
+  claim @space.loses_no_room()
   // The marker's backlog has room for every object.
   claim @marker.covered_blocks() >= @space.block_count()
   // Its objects don't overlap, and no root or reference in it dangles.

@@ -116,7 +116,6 @@ pub fn Bitmap.count_in_block(self, block: Size) -> Int {
 }
 
 pub fn Bitmap.first_in_block(self, block: Size) -> u32? {
-  proved require block < max_heap_size / block_size
   claim if result is some(address) { @contains(address) and address / block_size == block }
   claim if result is none {
     every address: Int {

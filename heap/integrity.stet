@@ -7,7 +7,7 @@ import ./space { Space }
 
 // Each marked object is whole, and refers only to marked ones.
 pub spec fn holds_objects(space: Space, shapes: [Shape]) -> Bool {
-  space.is_sound() and every address: Int {
+  shapes.size <= Size.max_items() and space.is_sound() and every address: Int {
     if space.marks.contains(address) {
       is_whole(space, shapes, address) and is_scanned(view(space, shapes), space.marks, address)
     }
@@ -108,7 +108,7 @@ pub proof fn kept_graph(before: Space, after: Space, shapes: [Shape]) {
 }
 
 pub proof fn more_shapes(space: Space, before: [Shape], after: [Shape]) {
-  require holds_objects(space, before), before.is_prefix_of(after)
+  require holds_objects(space, before), before.is_prefix_of(after), after.size <= Size.max_items()
   claim holds_objects(space, after)
 
   prove every address: Int {

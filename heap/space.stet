@@ -57,6 +57,11 @@ pub type Space {
   search_starts: List<u32> = [],
   stages: ProofOnly<List<Stage>> = proof_only([]),
 }
+  // Every block that's waiting to be swept, or swept and waiting to be used, is in its pool's list.
+  claim @stages.size == @blocks.size <= sizes.max_block_count
+  claim stages_match(@stages, @blocks)
+  claim links_are_right(@stages, @blocks) and firsts_are_right(@stages, @pools)
+  claim @unswept_blocks == @stages.count(stage => stage is :unswept(_))
 
 // Says whether every byte of the memory is counted once.
 pub spec fn Space.adds_up(self) -> Bool {
@@ -72,8 +77,6 @@ pub fn Space.block_count(self) -> Size { @blocks.size }
 // Adds empty blocks at the end, so every address keeps its meaning.
 pub fn Space.grow(edit self, count: Size) {
   require @blocks.size + count <= sizes.max_block_count
-  proved require @is_linked()
-  claim @is_linked()
   claim if (old self).is_sound() and (old self).loses_no_room() { @loses_no_room() }
   claim if (old self).is_sound() { @is_sound() and @spares(old self) }
   claim every address: Int { @marks.contains(address) == (old @marks).contains(address) }
@@ -103,8 +106,6 @@ pub fn Space.missing_blocks(self, size: Size) -> Size {
 // Returns the address of `size` bytes of zeros, or none if there's no room. The first
 // `header_size` of them count as overhead.
 pub inline fn Space.allocate(edit self, size: Size, header_size: Size) -> u32? {
-  proved require @is_linked()
-  claim @is_linked()
   claim if (old self).is_sound() and (old self).loses_no_room() { @loses_no_room() }
   claim if (old self).is_sound() and (old self).loses_no_room() and result is none {
     not (old self).has_room(size) and @is_full_for(size)
@@ -145,8 +146,6 @@ pub inline fn Space.allocate(edit self, size: Size, header_size: Size) -> u32? {
 
 fn Space.allocate_large(edit self, size: Size, header_size: Size) -> u32? {
   proved require size > max_slot_size
-  proved require @is_linked()
-  claim @is_linked()
   claim if (old self).is_sound() and (old self).loses_no_room() { @loses_no_room() }
   claim if (old self).is_sound() and (old self).loses_no_room() and result is none {
     not (old self).has_room(size) and @is_full_for(size)
@@ -181,8 +180,6 @@ fn Space.occupy(edit self, address: u32, slot_size: Int, field_size: Int) {
 
 // Moves a pool on to the next word that has a free slot, and returns whether there was one.
 fn Space.refill(edit self, class: SizeClass) -> Bool {
-  proved require @is_linked()
-  claim @is_linked()
   claim if (old self).is_sound() and (old self).has_room_in(class) { @has_room_in(class) }
   claim if (old self).is_sound() and (old self).loses_no_room() {
     @loses_no_room() and (result or not @has_room_in(class))
@@ -217,8 +214,6 @@ fn Space.refill(edit self, class: SizeClass) -> Bool {
 
 // Returns a swept block that has a free slot. Empty blocks come last, since any size can use them.
 fn Space.next_block(edit self, class: SizeClass) -> Size? {
-  proved require @is_linked()
-  claim @is_linked()
   claim if (old self).is_sound() and (old self).has_room_in(class) { @has_room_in(class) }
   claim if (old self).is_sound() and (old self).loses_no_room() {
     @loses_no_block() and @loses_no_slot(result)
@@ -249,8 +244,6 @@ fn Space.next_block(edit self, class: SizeClass) -> Size? {
 
 // Cuts an empty block into slots.
 fn Space.start_block(edit self, class: SizeClass) -> Size? {
-  proved require @is_linked()
-  claim @is_linked()
   claim if (old self).is_sound() and (old self).has_room_in(class) { @has_room_in(class) }
   claim if (old self).is_sound() and (old self).loses_no_room() {
     @loses_no_block() and @loses_no_slot(result)
@@ -305,8 +298,6 @@ fn find_run(blocks: [Block], from: Size, count: Size) -> Size? {
 // Replaces the marks with those that `mark` sets, which returns the size of their objects' fields.
 // It sweeps nothing, and writes nothing in the memory.
 pub fn Space.remark(edit self, mark: fn([u8], edit Bitmap) -> Int) {
-  proved require @is_linked()
-
   @marks.clear()
   live = mark(@memory, edit @marks)
   @classify_all(live)
@@ -317,8 +308,6 @@ pub fn Space.remark(edit self, mark: fn([u8], edit Bitmap) -> Int) {
 fn Space.classify_all(edit self, live: Int) {
   spec is_placed =
     old @memory.size == old @blocks.size * block_size and marks_are_placed(old @marks, old @blocks)
-  proved require @stages.size == @blocks.size <= sizes.max_block_count
-  claim @is_linked()
   claim if is_placed and old @search_starts.size == old @blocks.size { @loses_no_room() }
   claim @has_reclaimed_from(0)
   claim if is_placed { @is_sound() and @spares(old self) }
@@ -336,7 +325,7 @@ fn Space.classify_all(edit self, live: Int) {
   // In reverse, so that each list starts at its lowest block.
   for block in reverse 0..@blocks.size {
     invariant total(@usage) == (@blocks.size - block) * block_size
-    invariant @is_linked() and @is_listed_from(block)
+    invariant @is_listed_from(block)
     invariant @empty_blocks == empty_count(@blocks[block..]) and @has_reclaimed_from(block)
     invariant every pool in @pools { pool.is_idle() }
     invariant if is_placed {
@@ -366,8 +355,8 @@ fn Space.classify_all(edit self, live: Int) {
 
 // Finds from its marks whether a block is empty, full or waiting to be swept.
 fn Space.classify(edit self, block: Size) {
-  proved require @is_linked() and block < @blocks.size and @is_listed_from(block + 1)
-  claim @is_linked() and @is_listed_from(block)
+  proved require block < @blocks.size and @is_listed_from(block + 1)
+  claim @is_listed_from(block)
   claim @blocks.size == old @blocks.size and @blocks[block + 1..] == (old @blocks)[block + 1..]
   claim @empty_blocks == old @empty_blocks + Int(@blocks[block].contents is :empty)
   claim if (old self).has_reclaimed_from(block + 1) { @has_reclaimed_from(block) }
@@ -420,8 +409,6 @@ fn Space.classify(edit self, block: Size) {
 }
 
 pub fn Space.sweep_all(edit self) {
-  proved require @is_linked()
-  claim @is_linked()
   claim if (old self).is_sound() and (old self).loses_no_room() { @loses_no_room() }
   claim if (old self).is_sound() { @is_sound() and @spares(old self) }
   claim identical(@marks, old @marks)
@@ -430,14 +417,12 @@ pub fn Space.sweep_all(edit self) {
   claim if (old self).adds_up() { @adds_up() }
 
   for class in 0..class_count {
-    invariant @is_linked()
     invariant every done in 0..class { @pools[done].first_unswept is none }
     invariant if (old self).is_sound() { @is_sound() and @spares(old self) }
     invariant if (old self).is_sound() and (old self).loses_no_room() { @loses_no_room() }
 
     while @sweep_next(SizeClass(class)) {
       invariant if (old self).is_sound() and (old self).loses_no_room() { @loses_no_room() }
-      invariant @is_linked()
       invariant every done in 0..class { @pools[done].first_unswept is none }
       invariant if (old self).is_sound() { @is_sound() and @spares(old self) }
     }
@@ -449,8 +434,6 @@ pub fn Space.sweep_all(edit self) {
 
 // Sweeps one block of this size, and returns false if there was none.
 fn Space.sweep_next(edit self, class: SizeClass) -> Bool {
-  proved require @is_linked()
-  claim @is_linked()
   claim if (old self).is_sound() and (old self).loses_no_room() { @loses_no_room() }
   claim if (old self).has_room_in(class) { @has_room_in(class) }
   claim @pools[class].is_idle() == old @pools[class].is_idle()

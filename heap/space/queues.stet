@@ -2,16 +2,6 @@
 
 part of space
 
-// Every block that's waiting to be swept, or swept and waiting to be used, is in its pool's list.
-pub spec fn Space.is_linked(self) -> Bool {
-  @stages.size == @blocks.size
-    and @blocks.size <= sizes.max_block_count
-    and stages_match(@stages, @blocks)
-    and links_are_right(@stages, @blocks)
-    and firsts_are_right(@stages, @pools)
-    and @unswept_blocks == @stages.count(stage => stage is :unswept(_))
-}
-
 // A collection lists blocks from the last one down. This says how far it has got.
 spec fn Space.is_listed_from(self, first: Int) -> Bool {
   every block, stage in @stages {
