@@ -7,13 +7,14 @@
 - **What is overhead?** Here it's the bytes of the heap that are neither an object's fields nor free: headers, padding, and the end of a block that's too short for a slot. The side bitmaps are outside the heap, and aren't counted.
 
 ## Rules that must always hold
-1. An object that my program can still reach keeps its address and contents, even when the marking stack overflows.
+1. An object that my program can still reach keeps its address and contents, even when the marking stack overflows, and marking always finishes.
 2. Whatever my program can't reach is given back by the next collection, cycles included.
 3. The heap never grows while an unswept block could satisfy my request, and never past my limit.
 4. A block is swept only when I allocate its size, or ask for a full sweep.
 5. After a full sweep, live, free and overhead bytes add up to the heap's size.
 6. Collecting takes no extra memory, whatever the shape of my data.
 7. A new object is blank, and overlaps no other.
+8. A program that imports the heap doesn't have to prove the heap's claims again.
 
 ## Other rules
 - `should_grow` is true if the last collection's survivors, with their overhead and the table of roots, came to more than half of the heap. That table counts as 8 bytes for each root that there has been at once. It's also true if an allocation forced that collection before a quarter of the heap had been allocated since the one before, counting overhead and the new object. Growing clears it, and it can stay true at the limit.

@@ -43,17 +43,30 @@ That prints `ann: 11 bytes are live`. demo/main.stet is a tiny stack machine to 
 An object takes 8 bytes for its header and 4 for each reference, and is rounded up to one of 26 slot sizes, or above 2048 bytes to whole blocks. The side tables take about 4% more than the heap, and grow only when it does.
 
 ## What's proved
-- A collection writes nothing in the heap's bytes. Neither it nor `sweep_all` allocates memory.
-- The heap is never larger than `max_blocks`, and an allocation never grows it while a block of its slot size is queued to be swept. That every unswept block with room is in that queue is only tested.
-- Live, free, overhead and unswept bytes always add up to the heap's size. That each of them is right, and that a full sweep leaves none unswept, is only tested.
-- The slot size that's chosen for an object is the smallest that holds it.
+These hold for any shapes, any order of calls and any size of mark stack, including 0.
+- **A reachable object keeps its address and contents,** through collections, sweeps, growth and other allocations, even one that fails. Reachable means that a chain of references leads to it from a root, or from the references that you pass to `allocate`. Only `set` and a write through `bytes` change an object, and they change just the reference or the bytes that you name. Only you change a root.
+- **A collection ends, and keeps exactly the reachable objects,** cycles or not. Each block that has no survivor then counts as empty. A collection writes nothing in the heap's bytes, and neither it nor `sweep_all` allocates memory. The bitmap that takes the stack's overflow can't overflow in turn.
+- **A new object is blank** apart from the references that you gave, has the layout, length and size that you asked for, and overlaps no other. Its slot size is the smallest that holds it. No root or stored reference ever dangles.
+- **The heap grows only when no block, swept or not, could take the request,** and never past `max_blocks`. Only `allocate` grows it. If a block has room when you call, `allocate` doesn't fail, collect or grow. Room is an unused slot of the object's slot size, or enough empty blocks in a row.
+- **Only `allocate` and `sweep_all` sweep,** and an allocation sweeps only blocks of its own slot size.
+- **After `sweep_all`, live, free and overhead bytes add up to the heap's size.** At any other time they do with the unswept bytes, which are the unused slots of the blocks that are waiting.
+
+The claims are on `Heap` and its methods in marksweep.stet, in terms that heap/promises.stet defines. proved.stet ties those terms to what `get`, `bytes` and the other calls return. Your program doesn't have to prove them again.
+
+The proofs stop at calls that return or fail. They don't show that a correct call never panics, or that `allocate` and `sweep_all` end. Nor can they tell that a `Ref`, `Layout` or `Root` is from another heap, or that a collected `Ref`'s address has been reused. The heap stays sound then, but you get another object.
 
 ## What's only tested
-- A reachable object keeps its address and contents, even when the mark stack overflows, and an unreachable one is collected.
-- A new object is blank and overlaps no other, and an allocation sweeps at most one block, of its own size.
-- `OutOfMemory` comes only when the object can't fit.
+- How the bytes that aren't unswept divide into live, free and overhead, and the count that `stats` gives of stack overflows.
+- When the heap collects and when it grows instead, by how much, and `should_grow`.
+- `OutOfMemory` comes only when the object can't fit within `max_blocks`.
+- An allocation sweeps at most one block, and an unreachable object lasts until the next collection.
+- A correct call ends without a panic, and marking scans each object once.
+- Two roots never share an entry of the table.
 
-tests/model.tests checks those by running random programs beside a plain model, with mark stacks of 0 to 4 entries. test/largest.sh fills a heap of 4 GiB. Each `Ref` and index that you pass is checked at run time.
+tests/model.tests runs random programs beside a plain model, with mark stacks of 0 to 4 entries, and checks the proved rules too. test/largest.sh fills a heap of 4 GiB, and test/importer.sh builds the example above in a new project.
+
+## What's checked at run time
+Each `Ref`, `Root`, index and length that you pass is checked, and a mistake panics. tests/misuse.tests tries those.
 
 ## Speed
 These are rough times from one core of the development machine, by `stet build bench/main.stet -o tmp/bench && tmp/bench`.
