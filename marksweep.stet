@@ -188,6 +188,8 @@ pub fn Heap.allocate(edit self, layout: Layout, references: [Ref?] = [], length:
   }
 
   spec blank = self
+
+  // All that was reachable has been kept so far, and the writes below are to another object.
   prove every other: Int {
     if (old self).is_reachable(other, references) {
       blank.keeps(old self, other) and other != address
@@ -205,6 +207,8 @@ pub fn Heap.allocate(edit self, layout: Layout, references: [Ref?] = [], length:
       address + header_size,
       address + header_size + index * objects.reference_size,
     )
+
+    // Each holds what it was given.
     invariant every done in 0..index {
       word_at(@space.memory, address + header_size + done * objects.reference_size)
         == stored(references[done])

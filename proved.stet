@@ -15,8 +15,6 @@ pub proof fn targets_are_reachable(heap: Heap, object: Ref, index: Int, kept: [R
 pub proof fn given_references_are_reachable(heap: Heap, kept: [Ref?], object: Ref) {
   require kept.has(object)
   claim heap.is_reachable(object.address, kept)
-
-  heap.reaches_itself(object)
 }
 
 // To "keep" an object is to give the same answer to every question about it.

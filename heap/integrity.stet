@@ -115,8 +115,6 @@ pub proof fn more_shapes(space: Space, before: [Shape], after: [Shape]) {
     if space.marks.contains(address) {
       is_whole(space, after, address) and is_scanned(view(space, after), space.marks, address)
     }
-  } by {
-    same_references(view(space, before), view(space, after), address)
   }
 }
 

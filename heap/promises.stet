@@ -119,12 +119,6 @@ proof fn Heap.keeps_survivors(self, between: Heap, before: Heap) {
   }
 }
 
-pub proof fn Heap.reaches_itself(self, object: Ref) {
-  claim reaches(view(@space, @shapes), object.address, object.address)
-
-  graph.reaches_itself(view(@space, @shapes), object.address)
-}
-
 pub proof fn Heap.reaches_target(self, object: Ref, target: Ref, kept: [Ref?]) {
   spec heap = view(@space, @shapes)
 

@@ -417,19 +417,19 @@ pub fn Space.sweep_all(edit self) {
   claim if (old self).adds_up() { @adds_up() }
 
   for class in 0..class_count {
+    // The smaller sizes have no block left to sweep.
     invariant every done in 0..class { @pools[done].first_unswept is none }
+
+    // No object has been harmed, and no room lost.
     invariant if (old self).is_sound() { @is_sound() and @spares(old self) }
     invariant if (old self).is_sound() and (old self).loses_no_room() { @loses_no_room() }
 
     while @sweep_next(SizeClass(class)) {
-      invariant if (old self).is_sound() and (old self).loses_no_room() { @loses_no_room() }
-      invariant every done in 0..class { @pools[done].first_unswept is none }
       invariant if (old self).is_sound() { @is_sound() and @spares(old self) }
     }
   }
 
   prove every stage in @stages { stage is not :unswept(_) }
-  proof none_unswept(@marks, @stages, sizes.max_block_count)
 }
 
 // Sweeps one block of this size, and returns false if there was none.
