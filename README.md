@@ -45,7 +45,7 @@ An object takes 8 bytes for its header and 4 for each reference, and is rounded 
 ## What's proved
 These hold for any shapes, any order of calls and any size of mark stack, including 0.
 - **A reachable object keeps its address and contents,** through collections, sweeps, growth and other allocations, even one that fails. Reachable means that a chain of references leads to it from a root, or from the references that you pass to `allocate`. Only `set` and a write through `bytes` change an object, and they change just the reference or the bytes that you name. Only you change a root.
-- **A collection ends, and keeps exactly the reachable objects,** cycles or not. Each block that has no survivor then counts as empty. A collection writes nothing in the heap's bytes, and neither it nor `sweep_all` allocates memory. The bitmap that takes the stack's overflow can't overflow in turn.
+- **A collection ends, and keeps exactly the reachable objects,** cycles or not. Each block that has no survivor then counts as empty. A collection writes nothing in the heap's bytes, and neither it nor `sweep_all` allocates memory. The backlog that takes the stack's overflow has room for every address in the heap.
 - **A new object is blank** apart from the references that you gave, has the layout, length and size that you asked for, and overlaps no other. Its slot size is the smallest that holds it. No root or stored reference ever dangles.
 - **The heap grows only when no block, swept or not, could take the request,** and never past `max_blocks`. Only `allocate` grows it. If a block has room when you call, `allocate` doesn't fail, collect or grow. Room is an unused slot of the object's slot size, or enough empty blocks in a row.
 - **Only `allocate` and `sweep_all` sweep,** and an allocation sweeps only blocks of its own slot size.
