@@ -14,7 +14,7 @@
 5. After a full sweep, live, free and overhead bytes add up to the heap's size.
 6. Collecting takes no extra memory, whatever the shape of my data.
 7. A new object is blank, and overlaps no other.
-8. A program that imports the heap doesn't have to prove the heap's claims again.
+8. However my program uses the heap, it has nothing to prove about that, even if it has claims of its own.
 
 ## Other rules
 - `should_grow` is true if the last collection's survivors, with their overhead and the table of roots, came to more than half of the heap. That table counts as 8 bytes for each root that there has been at once. It's also true if an allocation forced that collection before a quarter of the heap had been allocated since the one before, counting overhead and the new object. Growing clears it, and it can stay true at the limit.

@@ -51,7 +51,9 @@ These hold for any shapes, any order of calls and any size of mark stack, includ
 - **Only `allocate` and `sweep_all` sweep,** and an allocation sweeps only blocks of its own slot size.
 - **After `sweep_all`, live, free and overhead bytes add up to the heap's size.** At any other time they do with the unswept bytes, which are the unused slots of the blocks that are waiting.
 
-The claims are on `Heap` and its methods in marksweep.stet, in terms that heap/promises.stet defines. proved.stet ties those terms to what `get`, `bytes` and the other calls return. Your program doesn't have to prove them again.
+The claims are on `Heap` and its methods in marksweep.stet, in terms that heap/promises.stet defines. proved.stet ties those terms to what `get`, `bytes` and the other calls return. Most suppose `is_intact()`, which is proved of a new heap, and to be kept by every call and by any write through `bytes`.
+
+Your program has nothing to prove about how it uses the heap. If it has claims of its own, its first `stet prove` also repeats the heap's proofs, which takes about a minute.
 
 The proofs stop at calls that return or fail. They don't show that a correct call never panics, or that `allocate` and `sweep_all` end. Nor can they tell that a `Ref`, `Layout` or `Root` is from another heap, or that a collected `Ref`'s address has been reused. The heap stays sound then, but you get another object.
 
@@ -63,7 +65,7 @@ The proofs stop at calls that return or fail. They don't show that a correct cal
 - A correct call ends without a panic, and marking scans each object once.
 - Two roots never share an entry of the table.
 
-tests/model.tests runs random programs beside a plain model, with mark stacks of 0 to 4 entries, and checks the proved rules too. test/largest.sh fills a heap of 4 GiB, and test/importer.sh builds the example above in a new project.
+tests/model.tests runs random programs beside a plain model, with mark stacks of 0 to 4 entries, and checks the proved rules too. test/largest.sh fills a heap of 4 GiB. test/importer.sh builds the example above in a new project, and test/importer_with_claims.sh proves a program that has a claim of its own and writes bytes in many ways.
 
 ## What's checked at run time
 Each `Ref`, `Root`, index and length that you pass is checked, and a mistake panics. tests/misuse.tests tries those.

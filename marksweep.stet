@@ -37,8 +37,7 @@ pub type Layout { number: u32 }
 Layout is Equal
 
 // Refers to an object. Use it only with the heap that it came from.
-pub type Ref { pub readonly address: u32 }
-  claim @address % sizes.granule_size == 0
+pub type Ref { pub readonly address: u32 } where address % sizes.granule_size == 0
 
 Ref is Equal
 
@@ -78,24 +77,19 @@ pub type Heap {
   used_after_collection: Size = 0,
   collections: Size = 0,
 }
-  // The heap is never larger than its limit.
-  claim @space.block_count() <= @max_blocks
-  // Each of its bytes is counted once.
-  claim @space.adds_up()
-  // It can find all the room that there is.
-  claim @space.loses_no_room()
-  // The marker's backlog has room for every object.
-  claim @marker.covered_blocks() >= @space.block_count()
-  // Its objects don't overlap, and no root or reference in it dangles.
-  claim holds_objects(@space, @shapes)
-  claim every index: Int {
-    if @roots.target(index) is some(root) { @space.marks.contains(root) }
+  // A heap starts intact and stays so. That can't be a claim on every value of the type, because
+  // `bytes` lends part of the memory, and each program that wrote there would have to prove it.
+  // proved.stet covers those writes.
+  claim every pub method except [bytes] {
+    if (old self).is_intact() { @is_intact() }
   }
   // A reachable object keeps its address and contents. The two exceptions are the program's own
   // writes.
   claim every pub method except [set, bytes] {
     every address: Int {
-      if (old self).is_reachable(address, []) { @keeps(old self, address) }
+      if (old self).is_intact() and (old self).is_reachable(address, []) {
+        @keeps(old self, address)
+      }
     }
   }
   // A root keeps its target until the program changes it.
@@ -107,6 +101,8 @@ pub type Heap {
   claim every pub method except [allocate, sweep_all, bytes] { Space.sweep_next never called }
 
 pub fn Heap.new(options: Options = Options {}) -> Heap {
+  claim result.is_intact()
+
   marker = Marker.new(options.mark_stack_size)
   var heap = Heap { space: Space.new(), marker, max_blocks: options.max_blocks }
   heap.grow(options.initial_blocks)
@@ -119,7 +115,7 @@ pub fn Heap.declare(edit self, shape: Shape) -> Layout {
 
   proof @reachable_are_marked([])
   @shapes.push(shape)
-  proof integrity.more_shapes(@space, old @shapes, @shapes)
+  proof if (old self).is_intact() { integrity.more_shapes(@space, old @shapes, @shapes) }
   Layout { number: u32(@shapes.size - 1) }
 }
 
@@ -130,13 +126,14 @@ pub fn Heap.declare(edit self, shape: Shape) -> Layout {
 // but any other Ref that's needed afterward has to be reachable from a root.
 pub fn Heap.allocate(edit self, layout: Layout, references: [Ref?] = [], length: Size = 0) -> Ref
     fails OutOfMemory {
+  spec was_intact = (old self).is_intact()
   spec needed = (old self).size_of(layout, length)
 
   // The heap grows only if none of its blocks, swept or not, could take the object. If one could at
   // the start, there's no collection either.
-  claim before Space.grow(full, _) { full.is_full_for(needed) }
+  claim before Space.grow(full, _) { not was_intact or full.is_full_for(needed) }
 
-  claim if (old @space).has_room(needed) {
+  claim if was_intact and (old @space).has_room(needed) {
     succeeds and @space.memory.size == old @space.memory.size and @collections == old @collections
   }
 
@@ -145,27 +142,27 @@ pub fn Heap.allocate(edit self, layout: Layout, references: [Ref?] = [], length:
 
   // It keeps what's reachable, even if it fails, and the new object is just what was asked for.
   claim every address: Int {
-    if (old self).is_reachable(address, references) { @keeps(old self, address) }
+    if was_intact and (old self).is_reachable(address, references) { @keeps(old self, address) }
   }
 
-  claim if succeeds {
+  claim if was_intact and succeeds {
     @has(result) and not (old self).is_reachable(result.address, references)
   }
 
-  claim if succeeds { @layout(result) == layout and @length(result) == length }
-  claim if succeeds {
+  claim if was_intact and succeeds { @layout(result) == layout and @length(result) == length }
+  claim if was_intact and succeeds {
     @shapes.get(layout.number) is some(declared)
       and @reference_count(result) == declared.references + declared.references_per_item * length
       and @bytes(result).size == declared.bytes + declared.bytes_per_item * length
   }
 
-  claim if succeeds {
+  claim if was_intact and succeeds {
     every index in 0..@reference_count(result) {
       @get(result, index) == if index < references.size { references[index] } else { none }
     }
   }
 
-  claim if succeeds {
+  claim if was_intact and succeeds {
     every byte in @bytes(result) { byte == 0 }
   }
 
@@ -183,7 +180,7 @@ pub fn Heap.allocate(edit self, layout: Layout, references: [Ref?] = [], length:
 
   header = Header { layout: layout.number, length: u32(length) }
   address = @place(header, size) else {
-    proof integrity.kept_graph(old @space, @space, @shapes)
+    proof if was_intact { integrity.kept_graph(old @space, @space, @shapes) }
     @make_room(header, size, references)
   }
 
@@ -191,14 +188,15 @@ pub fn Heap.allocate(edit self, layout: Layout, references: [Ref?] = [], length:
 
   // All that was reachable has been kept so far, and the writes below are to another object.
   prove every other: Int {
-    if (old self).is_reachable(other, references) {
+    if was_intact and (old self).is_reachable(other, references) {
       blank.keeps(old self, other) and other != address
     }
   }
 
-  prove @holds_all(references)
+  prove if was_intact { @holds_all(references) and @is_intact() }
   for index, target in references {
-    invariant holds_objects(@space, @shapes) and @space.has_tables_of(blank.space)
+    invariant @space.has_tables_of(blank.space)
+    invariant if was_intact { holds_objects(@space, @shapes) }
 
     // Only the references so far have been written.
     invariant objects.differs_only_in(
@@ -216,12 +214,17 @@ pub fn Heap.allocate(edit self, layout: Layout, references: [Ref?] = [], length:
 
     at = Int(address) + header_size + index * objects.reference_size
     spec before = @space
-    proof integrity.same_header(view(blank.space, @shapes), view(@space, @shapes), address)
+    proof if was_intact {
+      integrity.same_header(view(blank.space, @shapes), view(@space, @shapes), address)
+    }
+
     objects.write_reference(edit @space.memory, at, target?.address)
-    proof integrity.reference_written(before, @space, @shapes, address, at)
+    proof if was_intact {
+      integrity.reference_written(before, @space, @shapes, address, at)
+    }
   }
 
-  proof {
+  proof if was_intact {
     integrity.same_header(view(blank.space, @shapes), view(@space, @shapes), address)
     integrity.other_objects(
       blank.space,
@@ -267,7 +270,8 @@ pub fn Heap.reference_count(self, object: Ref) -> Size {
 // Returns one of an object's references. The fixed ones come first, and then those of its items.
 pub fn Heap.get(self, object: Ref, index: Int) -> Ref? {
   claim @has(object)
-  claim if result is some(target) { @has(target) and @refers_to(object, target) }
+  claim if result is some(target) { @refers_to(object, target) }
+  claim if @is_intact() and result is some(target) { @has(target) }
 
   at = @fields(object).reference_at(index)
   address = try objects.read_reference(@space.memory, at)
@@ -276,24 +280,32 @@ pub fn Heap.get(self, object: Ref, index: Int) -> Ref? {
 }
 
 pub fn Heap.set(edit self, object: Ref, index: Int, target: Ref?) {
+  spec was_intact = (old self).is_intact()
+
   claim @has(object)
-    and @layout(object) == (old self).layout(object)
-    and @length(object) == (old self).length(object)
-  claim every other in 0..(old self).reference_count(object) {
-    @get(object, other) == if other == index { target } else { (old self).get(object, other) }
+  claim if was_intact {
+    @layout(object) == (old self).layout(object) and @length(object) == (old self).length(object)
   }
 
-  claim @bytes(object) == (old self).bytes(object)
+  claim if was_intact {
+    every other in 0..(old self).reference_count(object) {
+      @get(object, other) == if other == index { target } else { (old self).get(object, other) }
+    }
+  }
+
+  claim if was_intact { @bytes(object) == (old self).bytes(object) }
   claim every address: Int {
-    if old @space.marks.contains(address) and address != object.address {
+    if was_intact and old @space.marks.contains(address) and address != object.address {
       @keeps(old self, address)
     }
   }
 
   at = @fields(object).reference_at(index)
   objects.write_reference(edit @space.memory, at, @address_of(target))
-  proof integrity.reference_written(old @space, @space, @shapes, object.address, at)
-  proof integrity.same_header(view(old @space, @shapes), view(@space, @shapes), object.address)
+  proof if was_intact {
+    integrity.reference_written(old @space, @space, @shapes, object.address, at)
+    integrity.same_header(view(old @space, @shapes), view(@space, @shapes), object.address)
+  }
 }
 
 // Returns an object's bytes, which can be changed in place. The fixed ones come first.
@@ -334,7 +346,10 @@ pub fn Heap.remove_root(edit self, take root: Root) {
 
 // Marks everything that the roots reach. The rest is swept later, as allocations need its slots.
 pub fn Heap.collect(edit self) {
-  claim every object: Ref { @has(object) == (old self).is_reachable(object.address, []) }
+  claim if (old self).is_intact() {
+    every object: Ref { @has(object) == (old self).is_reachable(object.address, []) }
+  }
+
   claim @space.has_reclaimed_from(0)
   claim terminates
   claim never allocates
@@ -346,19 +361,29 @@ pub fn Heap.collect(edit self) {
 // Sweeps every block that's still waiting. Allocation never needs this, but afterward no bytes are
 // reported as unswept.
 pub fn Heap.sweep_all(edit self) {
-  claim @stats().unswept_blocks == 0 and @stats().bytes.unswept == 0
-  claim @stats().bytes.live + @stats().bytes.free + @stats().bytes.overhead == @stats().size
+  spec was_intact = (old self).is_intact()
+
+  claim if was_intact { @stats().unswept_blocks == 0 and @stats().bytes.unswept == 0 }
+  claim if was_intact {
+    @stats().bytes.live + @stats().bytes.free + @stats().bytes.overhead == @stats().size
+  }
+
   claim never allocates
 
   proof @reachable_are_marked([])
   @space.sweep_all()
-  proof integrity.spared_objects(old @space, @space, @shapes)
+  proof if was_intact { integrity.spared_objects(old @space, @space, @shapes) }
 }
 
 pub fn Heap.stats(self) -> Stats {
-  claim result.size == @space.memory.size <= @max_blocks * block_size
-  claim result.size
-    == result.bytes.live + result.bytes.free + result.bytes.overhead + result.bytes.unswept
+  claim if @is_intact() {
+    result.size == @space.memory.size <= @max_blocks * block_size
+  }
+
+  claim if @is_intact() {
+    result.size
+      == result.bytes.live + result.bytes.free + result.bytes.overhead + result.bytes.unswept
+  }
 
   Stats {
     size: @space.memory.size,
@@ -372,16 +397,20 @@ pub fn Heap.stats(self) -> Stats {
 }
 
 fn Heap.collect_keeping(edit self, kept: [Ref?]) {
-  proved require @holds_all(kept)
+  spec is_ready = (old self).is_intact() and (old self).holds_all(kept)
+
+  claim if is_ready { @is_intact() and @holds_all(kept) }
   claim every address: Int {
-    @space.marks.contains(address) == (old self).is_reachable(address, kept)
+    if is_ready {
+      @space.marks.contains(address) == (old self).is_reachable(address, kept)
+    }
   }
 
   claim every address: Int {
-    if @space.marks.contains(address) { @keeps(old self, address) }
+    if is_ready and @space.marks.contains(address) { @keeps(old self, address) }
   }
 
-  claim @holds_all(kept) and @space.has_reclaimed_from(0)
+  claim @space.has_reclaimed_from(0)
   claim terminates
   claim never allocates
   claim @space.memory == old @space.memory
@@ -404,25 +433,26 @@ fn mark_all(
   heap: Objects,
   edit marks: Bitmap,
 ) -> Int {
-  proved require marks.is_empty()
-  proved require every address: Int {
+  spec is_ready = (old marks).is_empty() and every address: Int {
     if is_reached(heap, roots, roots.index_limit(), kept, address) {
       address % sizes.granule_size == 0
     }
   }
 
-  claim has_marked(marks, heap, roots, roots.index_limit(), kept)
+  claim if is_ready { has_marked(marks, heap, roots, roots.index_limit(), kept) }
 
   var live = 0
   for index in 0..roots.index_limit() {
-    invariant has_marked(marks, heap, roots, index, [])
+    invariant if is_ready { has_marked(marks, heap, roots, index, []) }
 
     root = roots.target(index) else continue
     live += marker.mark(root, heap, edit marks)
   }
 
   for index, target in kept {
-    invariant has_marked(marks, heap, roots, roots.index_limit(), kept[..index])
+    invariant if is_ready {
+      has_marked(marks, heap, roots, roots.index_limit(), kept[..index])
+    }
 
     object = target else continue
     live += marker.mark(object.address, heap, edit marks)
@@ -433,43 +463,48 @@ fn mark_all(
 
 // Makes a blank object, unless the space has no room for it.
 inline fn Heap.place(edit self, header: Header, size: Size) -> u32? {
-  proved require @is_size_of(header, size)
+  spec is_ready = (old self).is_intact() and (old self).is_size_of(header, size)
+
   claim before Space.sweep_next(_, class) { sizes.is_class_for(size, class) }
-  claim @keeps_all(old self)
-  claim if result is some(address) {
-    @is_blank(address, header) and not old @space.marks.contains(address)
-  } else {
-    not (old @space).has_room(size) and @space.is_full_for(size)
+  claim if is_ready { @is_intact() and @keeps_all(old self) }
+  claim if is_ready {
+    if result is some(address) {
+      @is_blank(address, header) and not old @space.marks.contains(address)
+    } else {
+      not (old @space).has_room(size) and @space.is_full_for(size)
+    }
   }
 
   claim @space.memory.size == old @space.memory.size and @collections == old @collections
 
   address = @space.allocate(size, header_size) else {
-    proof integrity.spared_objects(old @space, @space, @shapes)
+    proof if is_ready { integrity.spared_objects(old @space, @space, @shapes) }
     return none
   }
 
   spec given = @space
   objects.write_header(edit @space.memory, address, header)
-  proof integrity.header_written(old @space, given, @space, @shapes, address, size)
+  proof if is_ready {
+    integrity.header_written(old @space, given, @space, @shapes, address, size)
+  }
+
   address
 }
 
 // Collects or grows for a request that the space has just refused, and then allocates it.
 fn Heap.make_room(edit self, header: Header, size: Size, kept: [Ref?]) -> u32 fails OutOfMemory {
-  proved require @space.is_full_for(size)
-  proved require @is_size_of(header, size) and @holds_all(kept)
-  claim before Space.grow(full, _) { full.is_full_for(size) }
+  spec is_ready = (old self).has_refused(header, size) and (old self).holds_all(kept)
+
+  claim before Space.grow(full, _) { not is_ready or full.is_full_for(size) }
   claim before Space.sweep_next(_, class) { sizes.is_class_for(size, class) }
+  claim if is_ready { @is_intact() and @holds_all(kept) }
   claim every address: Int {
-    if (old self).is_reachable(address, kept) { @keeps(old self, address) }
+    if is_ready and (old self).is_reachable(address, kept) { @keeps(old self, address) }
   }
 
-  claim if succeeds {
+  claim if is_ready and succeeds {
     @is_blank(result, header) and not (old self).is_reachable(result, kept)
   }
-
-  claim @holds_all(kept)
 
   proof @reachable_are_marked(kept)
   if @should_grow and @grow_for(header, size) is some(address) { return address }
@@ -480,7 +515,7 @@ fn Heap.make_room(edit self, header: Header, size: Size, kept: [Ref?]) -> u32 fa
 
   spec collected = self
   if @place(header, size) is some(address) {
-    proof @keeps_survivors(collected, old self)
+    proof if is_ready { @keeps_survivors(collected, old self) }
     return address
   }
 
@@ -489,30 +524,30 @@ fn Heap.make_room(edit self, header: Header, size: Size, kept: [Ref?]) -> u32 fa
 
 // Grows the heap and allocates in the new part, or does nothing if the limit is too low for that.
 fn Heap.grow_for(edit self, header: Header, size: Size) -> u32? {
-  proved require @space.is_full_for(size)
-  proved require @is_size_of(header, size)
-  claim before Space.grow(full, _) { full.is_full_for(size) }
+  spec is_ready = (old self).has_refused(header, size)
+
+  claim before Space.grow(full, _) { not is_ready or full.is_full_for(size) }
   claim before Space.sweep_next(_, class) { sizes.is_class_for(size, class) }
-  claim if result is some(address) {
+  claim if result is none { identical(self, old self) }
+  claim if is_ready { @is_intact() }
+  claim if is_ready and result is some(address) {
     @keeps_all(old self) and @is_blank(address, header) and not old @space.marks.contains(address)
-  } else {
-    identical(self, old self)
   }
 
   @grow(try growth.blocks_to_add(@space.block_count(), @space.missing_blocks(size), @max_blocks))
   @should_grow = false
   spec grown = self
   address = @place(header, size) else panic("the heap has grown by enough")
-  proof @keeps_survivors(grown, old self)
+  proof if is_ready { @keeps_survivors(grown, old self) }
   address
 }
 
 fn Heap.grow(edit self, blocks: Size) {
   require @space.block_count() + blocks <= @max_blocks
-  claim @keeps_all(old self)
+  claim if (old self).is_intact() { @is_intact() and @keeps_all(old self) }
 
   @space.grow(blocks)
-  proof integrity.spared_objects(old @space, @space, @shapes)
+  proof if (old self).is_intact() { integrity.spared_objects(old @space, @space, @shapes) }
   @marker.cover(@space.block_count())
 }
 

@@ -19,7 +19,7 @@ pub proof fn given_references_are_reachable(heap: Heap, kept: [Ref?], object: Re
 
 // To "keep" an object is to give the same answer to every question about it.
 pub proof fn kept_objects_read_the_same(before: Heap, after: Heap, object: Ref) {
-  require before.has(object), after.keeps(before, object.address)
+  require before.is_intact(), before.has(object), after.keeps(before, object.address)
   claim after.has(object)
   claim after.layout(object) == before.layout(object)
     and after.length(object) == before.length(object)
@@ -35,19 +35,30 @@ pub proof fn kept_objects_read_the_same(before: Heap, after: Heap, object: Ref) 
 
 // Writing to an object's bytes changes nothing else, in that object or any other.
 pub fn write_bytes(edit heap: Heap, object: Ref, contents: [u8]) {
-  claim heap.bytes(object) == contents
-  claim heap.has(object)
-  claim heap.layout(object) == (old heap).layout(object)
-    and heap.length(object) == (old heap).length(object)
-  claim heap.reference_count(object) == (old heap).reference_count(object)
-  claim every index in 0..(old heap).reference_count(object) {
-    heap.get(object, index) == (old heap).get(object, index)
+  spec was_intact = (old heap).is_intact()
+
+  claim if was_intact {
+    heap.is_intact() and heap.has(object) and heap.bytes(object) == contents
+  }
+
+  claim if was_intact {
+    heap.layout(object) == (old heap).layout(object)
+      and heap.length(object) == (old heap).length(object)
+      and heap.reference_count(object) == (old heap).reference_count(object)
+  }
+
+  claim if was_intact {
+    every index in 0..(old heap).reference_count(object) {
+      heap.get(object, index) == (old heap).get(object, index)
+    }
   }
 
   claim every other: Ref {
-    if other != object and (old heap).has(other) { heap.keeps(old heap, other.address) }
+    if was_intact and other != object and (old heap).has(other) {
+      heap.keeps(old heap, other.address)
+    }
   }
 
   heap.bytes(object).copy_from(contents)
-  proof heap.same_words(old heap, object)
+  proof if was_intact { heap.same_words(old heap, object) }
 }

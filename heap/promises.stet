@@ -2,6 +2,23 @@
 
 part of marksweep
 
+// This is true of every heap that a program can have, so the claims that suppose it always apply.
+pub spec fn Heap.is_intact(self) -> Bool {
+  // The heap is no larger than its limit.
+  @space.block_count() <= @max_blocks
+    // Each of its bytes is counted once.
+    and @space.adds_up()
+    // It can find all the room that there is.
+    and @space.loses_no_room()
+    // The marker's backlog has room for every object.
+    and @marker.covered_blocks() >= @space.block_count()
+    // Its objects don't overlap, and no root or reference in it dangles.
+    and holds_objects(@space, @shapes)
+    and every index: Int {
+      if @roots.target(index) is some(root) { @space.marks.contains(root) }
+    }
+}
+
 // Says whether a chain of references leads to the address, from a root or from one of `kept`.
 pub spec fn Heap.is_reachable(self, address: Int, kept: [Ref?]) -> Bool {
   is_reached(view(@space, @shapes), @roots, @roots.index_limit(), kept, address)
@@ -62,6 +79,11 @@ spec fn Heap.is_size_of(self, header: Header, size: Int) -> Bool {
   header.layout < @shapes.size and size == @size_of(Layout { number: header.layout }, header.length)
 }
 
+// The space has no room for an object with this header, which takes `size` bytes.
+spec fn Heap.has_refused(self, header: Header, size: Int) -> Bool {
+  @is_intact() and @is_size_of(header, size) and @space.is_full_for(size)
+}
+
 // An object with this header is at the address, and all of its fields are zeros.
 spec fn Heap.is_blank(self, address: Int, header: Header) -> Bool {
   end = view(@space, @shapes).end_of(address)
@@ -79,24 +101,27 @@ spec fn stored(target: Ref?) -> Int {
 proof fn Heap.reachable_are_marked(self, kept: [Ref?]) {
   spec heap = view(@space, @shapes)
 
-  require @holds_all(kept)
-
   claim every address: Int {
-    if @is_reachable(address, kept) { @space.marks.contains(address) and @keeps(self, address) }
+    if @is_intact() and @holds_all(kept) and @is_reachable(address, kept) {
+      @space.marks.contains(address) and @keeps(self, address)
+    }
   }
 
-  prove every from: Int {
-    every to: Int {
-      if @space.marks.contains(from) and reaches(heap, from, to) { @space.marks.contains(to) }
+  if @is_intact() {
+    prove every from: Int {
+      every to: Int {
+        if @space.marks.contains(from) and reaches(heap, from, to) { @space.marks.contains(to) }
+      }
+    } by {
+      graph.stays_inside(heap, @space.marks, from)
     }
-  } by {
-    graph.stays_inside(heap, @space.marks, from)
   }
 }
 
 // An object that one change keeps, and then another, is kept.
 proof fn Heap.keeps_still(self, between: Heap, before: Heap, address: Int) {
-  require before.space.marks.contains(address),
+  require before.is_intact(),
+    before.space.marks.contains(address),
     between.keeps(before, address),
     @keeps(between, address)
   claim @keeps(before, address)
@@ -109,7 +134,7 @@ proof fn Heap.keeps_still(self, between: Heap, before: Heap, address: Int) {
 }
 
 proof fn Heap.keeps_survivors(self, between: Heap, before: Heap) {
-  require @keeps_all(between)
+  require before.is_intact(), @keeps_all(between)
   claim every address: Int {
     if before.space.marks.contains(address) and between.keeps(before, address) {
       @keeps(before, address)
@@ -148,7 +173,7 @@ pub proof fn Heap.same_words(self, before: Heap, object: Ref) {
   spec earlier = view(before.space, before.shapes)
   spec now = view(@space, @shapes)
 
-  require before.has(object), @keeps_links(before, object.address)
+  require before.is_intact(), before.has(object), @keeps_links(before, object.address)
 
   claim now.middle_of(object.address) == earlier.middle_of(object.address)
   claim now.end_of(object.address) == earlier.end_of(object.address)
