@@ -96,12 +96,18 @@ pub type Heap {
   claim every pub method except [add_root, set_root, remove_root, bytes] {
     identical(@roots, old @roots)
   }
+  // Its limit is the one that it was made with, and a layout always has the shape that it was
+  // given.
+  claim every pub method except [bytes] {
+    @max_blocks == old @max_blocks and (old @shapes).is_prefix_of(@shapes)
+  }
   // Only an allocation grows it, and only that or a full sweep sweeps a block.
   claim every pub method except [allocate, bytes] { @space.memory.size == old @space.memory.size }
   claim every pub method except [allocate, sweep_all, bytes] { Space.sweep_next never called }
 
 pub fn Heap.new(options: Options = Options {}) -> Heap {
-  claim result.is_intact()
+  claim result.is_intact() and result.max_blocks == options.max_blocks
+  claim result.stats().size == options.initial_blocks * block_size
 
   marker = Marker.new(options.mark_stack_size)
   var heap = Heap { space: Space.new(), marker, max_blocks: options.max_blocks }
@@ -376,10 +382,10 @@ pub fn Heap.sweep_all(edit self) {
 }
 
 pub fn Heap.stats(self) -> Stats {
-  claim if @is_intact() {
-    result.size == @space.memory.size <= @max_blocks * block_size
-  }
-
+  claim result.size == @space.memory.size and result.bytes == @space.usage
+  claim if @is_intact() { result.size <= @max_blocks * block_size }
+  claim if @is_intact() { result.empty_blocks == @space.count_empty() }
+  claim result.unswept_blocks == @space.count_unswept()
   claim if @is_intact() {
     result.size
       == result.bytes.live + result.bytes.free + result.bytes.overhead + result.bytes.unswept

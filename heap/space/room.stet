@@ -40,6 +40,8 @@ spec fn Space.loses_no_block(self) -> Bool {
   @empty_blocks == empty_count(@blocks) and searches_miss_nothing(@search_starts, @blocks)
 }
 
+pub spec fn Space.count_empty(self) -> Int { empty_count(@blocks) }
+
 spec fn empty_count(blocks: [Block]) -> Int { blocks.count(block => block.contents is :empty) }
 
 spec fn searches_miss_nothing(search_starts: [u32], blocks: [Block]) -> Bool {

@@ -20,6 +20,8 @@ spec fn unused_in(marks: Bitmap, block: Int, class: SizeClass) -> Int {
   (sizes.slots_per_block(class) - marked) * sizes.slot_size(class)
 }
 
+pub spec fn Space.count_unswept(self) -> Int { @stages.count(stage => stage is :unswept(_)) }
+
 spec fn Space.unswept_bytes(self) -> Int { unswept_below(@marks, @stages, sizes.max_block_count) }
 
 proof fn none_unswept(marks: Bitmap, stages: [Stage], end: Int) {
