@@ -44,7 +44,7 @@ An object takes 8 bytes for its header and 4 for each reference, and is rounded 
 
 ## What's proved
 These hold for any shapes, any order of calls and any size of mark stack, including 0.
-- **A reachable object keeps its address and contents,** through collections, sweeps, growth and other allocations, even one that fails. Reachable means that a chain of references leads to it from a root, or from the references that you pass to `allocate`. Only `set` and a write through `bytes` change an object, and they change just the reference or the bytes that you name. Only you change a root.
+- **A reachable object keeps its address and contents,** through collections, sweeps, growth and other allocations, even one that fails. Reachable means that a chain of references leads to it from a root, or from the references that you pass to `allocate`. Only `set` and a write through `bytes` change an object, and they change just the reference or the bytes that you name. Only you change a root, and two roots never share an entry of the table.
 - **A collection ends, and keeps exactly the reachable objects,** cycles or not. Each block that has no survivor then counts as empty. A collection writes nothing in the heap's bytes, and neither it nor `sweep_all` allocates memory. The backlog that takes the stack's overflow has room for every address in the heap.
 - **A new object is blank** apart from the references that you gave, has the layout, length and size that you asked for, and overlaps no other. Its slot size is the smallest that holds it. No root or stored reference ever dangles.
 - **The heap grows only when no block, swept or not, could take the request,** and never past `max_blocks`. Only `allocate` grows it. If a block has room when you call, `allocate` doesn't fail, collect or grow. Room is an unused slot of the object's slot size, or enough empty blocks in a row.
@@ -63,7 +63,6 @@ The proofs stop at calls that return or fail. They don't show that a correct cal
 - `OutOfMemory` comes only when the object can't fit within `max_blocks`.
 - An allocation sweeps at most one block, and an unreachable object lasts until the next collection.
 - A correct call ends without a panic, and marking scans each object once.
-- Two roots never share an entry of the table.
 
 tests/model.tests runs random programs beside a plain model, with mark stacks of 0 to 4 entries, and checks the proved rules too. test/largest.sh fills a heap of 4 GiB. test/importer.sh builds the example above in a new project, and test/importer_with_claims.sh proves a program that has a claim of its own and writes bytes in many ways.
 

@@ -322,7 +322,9 @@ pub fn Heap.bytes(self, object: Ref) -> edit [u8] {
 
 pub fn Heap.add_root(edit self, target: Ref?) -> Root {
   claim @get_root(result) == target and @roots.has_set(old @roots, result.index, target?.address)
-  claim old @roots.target(result.index) is none
+
+  // Two roots never share an entry.
+  claim not (old @roots).is_held(result.index) and @roots.is_held(result.index)
 
   proof @reachable_are_marked([])
   Root { index: @roots.add(@address_of(target)) }
@@ -338,6 +340,7 @@ pub fn Heap.get_root(self, root: Root) -> Ref? {
 
 pub fn Heap.set_root(edit self, root: Root, target: Ref?) {
   claim @get_root(root) == target and @roots.has_set(old @roots, root.index, target?.address)
+  claim @roots.is_held(root.index)
 
   proof @reachable_are_marked([])
   @roots.set(root.index, @address_of(target))

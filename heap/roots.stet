@@ -14,7 +14,7 @@ pub fn Roots.table_size(self) -> Int { @entries.size * 8 }
 
 // Adds a root, and returns its index.
 pub fn Roots.add(edit self, target: u32?) -> u32 {
-  claim (old self).target(result) is none and @has_set(old self, result, target)
+  claim not (old self).is_held(result) and @is_held(result) and @has_set(old self, result, target)
 
   index = @first_vacant else {
     @entries.push(:held(target))
@@ -35,7 +35,7 @@ pub fn Roots.get(self, index: u32) -> u32? {
 }
 
 pub fn Roots.set(edit self, index: u32, target: u32?) {
-  claim @has_set(old self, index, target)
+  claim @is_held(index) and @has_set(old self, index, target)
 
   if @entries[index] is not :held(_) { panic(not_registered) }
   @entries[index] = :held(target)
@@ -57,9 +57,13 @@ pub fn Roots.target(self, index: Int) -> u32? {
   if @entries.get(index) is some(:held(target)) { target } else { none }
 }
 
-// One entry has this target, and the others have the targets that they had.
+// Says whether a root has this entry, even one that holds none.
+pub spec fn Roots.is_held(self, index: Int) -> Bool { @entries.get(index) is some(:held(_)) }
+
+// One entry has this target, and the other roots are as they were.
 pub spec fn Roots.has_set(self, before: Roots, index: Int, target: u32?) -> Bool {
-  every other: Int {
-    @target(other) == if other == index { target } else { before.target(other) }
+  @target(index) == target and every other: Int {
+    other == index
+      or (@target(other) == before.target(other) and @is_held(other) == before.is_held(other))
   }
 }
