@@ -48,6 +48,7 @@ These hold for any shapes, any order of calls and any size of mark stack, includ
 - **A collection ends, and keeps exactly the reachable objects,** cycles or not. Each block that has no survivor then counts as empty. A collection writes nothing in the heap's bytes, and neither it nor `sweep_all` allocates memory. The backlog that takes the stack's overflow has room for every address in the heap.
 - **A new object is blank** apart from the references that you gave, has the layout, length and size that you asked for, and overlaps no other. Its slot size is the smallest that holds it. No root or stored reference ever dangles.
 - **The heap grows only when no block, swept or not, could take the request,** and never past `max_blocks`. Only `allocate` grows it. If a block has room when you call, `allocate` doesn't fail, collect or grow. Room is an unused slot of the object's slot size, or enough empty blocks in a row.
+- **`OutOfMemory` comes only when there's no room, even after collecting and with the heap grown to `max_blocks`.** An object of over 4 GiB is refused without a collection.
 - **Only `allocate` and `sweep_all` sweep,** and an allocation sweeps only blocks of its own slot size.
 - **After `sweep_all`, live, free and overhead bytes add up to the heap's size.** At any other time they do with the unswept bytes, which are the unused slots of the blocks that are waiting.
 
@@ -60,7 +61,6 @@ The proofs stop at calls that return or fail. They don't show that a correct cal
 ## What's only tested
 - How the bytes that aren't unswept divide into live, free and overhead, and the count that `stats` gives of stack overflows.
 - When the heap collects and when it grows instead, by how much, and `should_grow`.
-- `OutOfMemory` comes only when the object can't fit within `max_blocks`.
 - An allocation sweeps at most one block, and an unreachable object lasts until the next collection.
 - A correct call ends without a panic, and marking scans each object once.
 

@@ -143,6 +143,11 @@ pub fn Heap.allocate(edit self, layout: Layout, references: [Ref?] = [], length:
     succeeds and @space.memory.size == old @space.memory.size and @collections == old @collections
   }
 
+  // It fails only if neither collecting nor growing can make room.
+  claim if was_intact and fails {
+    not @can_fit(needed) and (needed > sizes.max_heap_size or @has_no_garbage(old self, references))
+  }
+
   // It sweeps only blocks of the object's own size.
   claim before Space.sweep_next(_, class) { sizes.is_class_for(needed, class) }
 
@@ -186,7 +191,7 @@ pub fn Heap.allocate(edit self, layout: Layout, references: [Ref?] = [], length:
 
   header = Header { layout: layout.number, length: u32(length) }
   address = @place(header, size) else {
-    proof if was_intact { integrity.kept_graph(old @space, @space, @shapes) }
+    proof if was_intact { integrity.same_graph(old @space, @space, @shapes) }
     @make_room(header, size, references)
   }
 
@@ -484,6 +489,11 @@ inline fn Heap.place(edit self, header: Header, size: Size) -> u32? {
     }
   }
 
+  claim if result is none { identical(@space.marks, old @space.marks) }
+  claim if is_ready and result is none and (old @space).has_reclaimed_from(0) {
+    @space.has_reclaimed_from(0)
+  }
+
   claim @space.memory.size == old @space.memory.size and @collections == old @collections
 
   address = @space.allocate(size, header_size) else {
@@ -511,6 +521,7 @@ fn Heap.make_room(edit self, header: Header, size: Size, kept: [Ref?]) -> u32 fa
     if is_ready and (old self).is_reachable(address, kept) { @keeps(old self, address) }
   }
 
+  claim if is_ready and fails { not @can_fit(size) and @has_no_garbage(old self, kept) }
   claim if is_ready and succeeds {
     @is_blank(result, header) and not (old self).is_reachable(result, kept)
   }
@@ -537,7 +548,10 @@ fn Heap.grow_for(edit self, header: Header, size: Size) -> u32? {
 
   claim before Space.grow(full, _) { not is_ready or full.is_full_for(size) }
   claim before Space.sweep_next(_, class) { sizes.is_class_for(size, class) }
-  claim if result is none { identical(self, old self) }
+  claim if result is none {
+    identical(self, old self) and not @space.can_grow_for(size, @max_blocks)
+  }
+
   claim if is_ready { @is_intact() }
   claim if is_ready and result is some(address) {
     @keeps_all(old self) and @is_blank(address, header) and not old @space.marks.contains(address)

@@ -80,7 +80,7 @@ pub proof fn spared_objects(before: Space, after: Space, shapes: [Shape]) {
 }
 
 // If every object is kept, then so is every chain of references.
-pub proof fn kept_graph(before: Space, after: Space, shapes: [Shape]) {
+proof fn kept_graph(before: Space, after: Space, shapes: [Shape]) {
   require holds_objects(before, shapes)
   require every address: Int {
     if before.marks.contains(address) { is_kept(before, after, shapes, address) }
@@ -105,6 +105,32 @@ pub proof fn kept_graph(before: Space, after: Space, shapes: [Shape]) {
   }
 
   graph.same_reach(view(before, shapes), view(after, shapes), before.marks)
+}
+
+// If no object has been added either, there's no new chain.
+pub proof fn same_graph(before: Space, after: Space, shapes: [Shape]) {
+  require holds_objects(before, shapes), holds_objects(after, shapes)
+  require identical(after.marks, before.marks)
+  require every address: Int {
+    if before.marks.contains(address) { is_kept(before, after, shapes, address) }
+  }
+
+  claim every from: Int {
+    every to: Int {
+      if before.marks.contains(from) {
+        reaches(view(after, shapes), from, to) == reaches(view(before, shapes), from, to)
+      }
+    }
+  }
+
+  prove every address: Int {
+    if after.marks.contains(address) { is_kept(after, before, shapes, address) }
+  } by {
+    same_header(view(before, shapes), view(after, shapes), address)
+  }
+
+  kept_graph(before, after, shapes)
+  kept_graph(after, before, shapes)
 }
 
 pub proof fn more_shapes(space: Space, before: [Shape], after: [Shape]) {

@@ -84,6 +84,18 @@ spec fn Heap.has_refused(self, header: Header, size: Int) -> Bool {
   @is_intact() and @is_size_of(header, size) and @space.is_full_for(size)
 }
 
+// Says whether this many bytes would fit, if the heap grew as far as it may.
+pub spec fn Heap.can_fit(self, size: Int) -> Bool {
+  @space.has_room(size) or @space.can_grow_for(size, @max_blocks)
+}
+
+// The heap holds only what was reachable, and each block that has none of that is empty.
+pub spec fn Heap.has_no_garbage(self, before: Heap, kept: [Ref?]) -> Bool {
+  @space.has_reclaimed_from(0) and every address: Int {
+    if @space.marks.contains(address) { before.is_reachable(address, kept) }
+  }
+}
+
 // An object with this header is at the address, and all of its fields are zeros.
 spec fn Heap.is_blank(self, address: Int, header: Header) -> Bool {
   end = view(@space, @shapes).end_of(address)

@@ -97,6 +97,10 @@ pub fn Space.used_bytes(self) -> Int { @usage.live + @usage.overhead }
 
 // Returns how many blocks have to be added for `size` bytes to fit at the end.
 pub fn Space.missing_blocks(self, size: Size) -> Size {
+  claim every limit: Int {
+    if @can_grow_for(size, limit) { @blocks.size + result <= limit }
+  }
+
   count = size.ceil_div(block_size)
   last = @blocks.last_items(count)
   last_used = last.find_last_where(block => block.contents is not :empty) else -1
@@ -116,6 +120,10 @@ pub inline fn Space.allocate(edit self, size: Size, header_size: Size) -> u32? {
     not (old self).is_sound() or @has_given(old self, address, size)
   } else {
     identical(@marks, old @marks)
+  }
+
+  claim if (old self).has_reclaimed_from(0) and not (old self).has_room(size) and result is none {
+    @has_reclaimed_from(0)
   }
 
   claim before Space.sweep_next(_, class) { sizes.is_class_for(size, class) }
@@ -146,6 +154,7 @@ pub inline fn Space.allocate(edit self, size: Size, header_size: Size) -> u32? {
 
 fn Space.allocate_large(edit self, size: Size, header_size: Size) -> u32? {
   proved require size > max_slot_size
+  claim if result is none { @blocks == old @blocks }
   claim if (old self).is_sound() and (old self).loses_no_room() { @loses_no_room() }
   claim if (old self).is_sound() and (old self).loses_no_room() and result is none {
     not (old self).has_room(size) and @is_full_for(size)
@@ -180,6 +189,7 @@ fn Space.occupy(edit self, address: u32, slot_size: Int, field_size: Int) {
 
 // Moves a pool on to the next word that has a free slot, and returns whether there was one.
 fn Space.refill(edit self, class: SizeClass) -> Bool {
+  claim if (old self).is_packed(class) { @is_packed(class) }
   claim if (old self).is_sound() and (old self).has_room_in(class) { @has_room_in(class) }
   claim if (old self).is_sound() and (old self).loses_no_room() {
     @loses_no_room() and (result or not @has_room_in(class))
@@ -193,6 +203,7 @@ fn Space.refill(edit self, class: SizeClass) -> Bool {
   claim if (old self).adds_up() { @adds_up() }
 
   while @pools[class].free_bits == 0 {
+    invariant if (old self).is_packed(class) { @is_packed(class) }
     invariant if (old self).is_sound() { @is_sound() and @spares(old self) }
     invariant if (old self).is_sound() and (old self).loses_no_room() { @loses_no_room() }
 
@@ -214,6 +225,7 @@ fn Space.refill(edit self, class: SizeClass) -> Bool {
 
 // Returns a swept block that has a free slot. Empty blocks come last, since any size can use them.
 fn Space.next_block(edit self, class: SizeClass) -> Size? {
+  claim if (old self).is_packed(class) { @is_packed(class) }
   claim if (old self).is_sound() and (old self).has_room_in(class) { @has_room_in(class) }
   claim if (old self).is_sound() and (old self).loses_no_room() {
     @loses_no_block() and @loses_no_slot(result)
@@ -244,6 +256,7 @@ fn Space.next_block(edit self, class: SizeClass) -> Size? {
 
 // Cuts an empty block into slots.
 fn Space.start_block(edit self, class: SizeClass) -> Size? {
+  claim if (old self).is_packed(class) { @is_packed(class) }
   claim if (old self).is_sound() and (old self).has_room_in(class) { @has_room_in(class) }
   claim if (old self).is_sound() and (old self).loses_no_room() {
     @loses_no_block() and @loses_no_slot(result)
@@ -434,6 +447,7 @@ pub fn Space.sweep_all(edit self) {
 
 // Sweeps one block of this size, and returns false if there was none.
 fn Space.sweep_next(edit self, class: SizeClass) -> Bool {
+  claim if (old self).is_packed(class) { @is_packed(class) }
   claim if (old self).is_sound() and (old self).loses_no_room() { @loses_no_room() }
   claim if (old self).has_room_in(class) { @has_room_in(class) }
   claim @pools[class].is_idle() == old @pools[class].is_idle()

@@ -15,6 +15,14 @@ pub spec fn Space.has_room(self, size: Int) -> Bool {
   any first in 0..@blocks.size { is_empty_run(@blocks, first, size.ceil_div(block_size)) }
 }
 
+// Says whether new blocks, with any empty ones before them, could take this many bytes.
+pub spec fn Space.can_grow_for(self, size: Int, limit: Int) -> Bool {
+  any first in 0..=@blocks.size {
+    @blocks.size < first + size.ceil_div(block_size) <= limit
+      and is_empty_run(@blocks, first, @blocks.size - first)
+  }
+}
+
 spec fn Space.has_room_in(self, class: SizeClass) -> Bool {
   (any address: Int { is_unused_slot(@marks, @blocks, class, address) })
     or any block in @blocks { block.contents is :empty }
@@ -80,6 +88,11 @@ pub spec fn Space.has_reclaimed_from(self, first: Int) -> Bool {
       :part_of(object) => @marks.contains(bitmap.granule_of(object))
     }
   }
+}
+
+// No slot of this size is unused, and every block has a marked object.
+spec fn Space.is_packed(self, class: SizeClass) -> Bool {
+  @has_reclaimed_from(0) and not @has_room_in(class)
 }
 
 proof fn runs_are_counted(blocks: [Block], count: Size) {
