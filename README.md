@@ -49,20 +49,20 @@ These hold for any shapes, any order of calls and any size of mark stack, includ
 - **A new object is blank** apart from the references that you gave, has the layout, length and size that you asked for, and overlaps no other. Its slot size is the smallest that holds it. No root or stored reference ever dangles.
 - **The heap grows only when no block, swept or not, could take the request,** and never past `max_blocks`. Only `allocate` grows it. If a block has room when you call, `allocate` doesn't fail, collect or grow. Room is an unused slot of the object's slot size, or enough empty blocks in a row.
 - **`OutOfMemory` comes only when there's no room, even after collecting and with the heap grown to `max_blocks`.** An object of over 4 GiB is refused without a collection.
-- **Only `allocate` and `sweep_all` sweep,** and an allocation sweeps only blocks of its own slot size.
+- **Only `allocate` and `sweep_all` sweep,** and both end. An allocation sweeps only blocks of its own slot size.
 - **After `sweep_all`, live, free and overhead bytes add up to the heap's size.** At any other time they do with the unswept bytes, which are the unused slots of the blocks that are waiting.
 
 The claims are on `Heap` and its methods in marksweep.stet, in terms that heap/promises.stet defines. proved.stet ties those terms to what `get`, `bytes` and the other calls return. Most suppose `is_intact()`, which is proved of a new heap, and to be kept by every call and by any write through `bytes`.
 
 Your program has nothing to prove about how it uses the heap. If it has claims of its own, its first `stet prove` also repeats the heap's proofs, which takes about a minute.
 
-The proofs stop at calls that return or fail. They don't show that a correct call never panics, or that `allocate` and `sweep_all` end. Nor can they tell that a `Ref`, `Layout` or `Root` is from another heap, or that a collected `Ref`'s address has been reused. The heap stays sound then, but you get another object.
+The proofs stop at calls that return or fail, and don't show that a correct call never panics. Nor can they tell that a `Ref`, `Layout` or `Root` is from another heap, or that a collected `Ref`'s address has been reused. The heap stays sound then, but you get another object.
 
 ## What's only tested
 - How the bytes that aren't unswept divide into live, free and overhead, and the count that `stats` gives of stack overflows.
 - When the heap collects and when it grows instead, by how much, and `should_grow`.
 - An allocation sweeps at most one block, and an unreachable object lasts until the next collection.
-- A correct call ends without a panic, and marking scans each object once.
+- A correct call doesn't panic, and marking scans each object once.
 
 tests/model.tests runs random programs beside a plain model, with mark stacks of 0 to 4 entries, and checks the proved rules too. test/largest.sh fills a heap of 4 GiB. test/importer.sh builds the example above in a new project, and test/importer_with_claims.sh proves a program that has a claim of its own and writes bytes in many ways.
 

@@ -177,6 +177,8 @@ pub fn Heap.allocate(edit self, layout: Layout, references: [Ref?] = [], length:
     every byte in @bytes(result) { byte == 0 }
   }
 
+  claim terminates
+
   shape = @shapes[layout.number]
   if length > 0 and not shape.has_items() { panic("this layout has no items, so it has no length") }
   for target in references {
@@ -382,6 +384,7 @@ pub fn Heap.sweep_all(edit self) {
     @stats().bytes.live + @stats().bytes.free + @stats().bytes.overhead == @stats().size
   }
 
+  claim terminates
   claim never allocates
 
   proof @reachable_are_marked([])

@@ -203,6 +203,7 @@ fn Space.refill(edit self, class: SizeClass) -> Bool {
   claim if (old self).adds_up() { @adds_up() }
 
   while @pools[class].free_bits == 0 {
+    decreases (@blocks_ahead(), @pools[class].words_left)
     invariant if (old self).is_packed(class) { @is_packed(class) }
     invariant if (old self).is_sound() { @is_sound() and @spares(old self) }
     invariant if (old self).is_sound() and (old self).loses_no_room() { @loses_no_room() }
@@ -225,6 +226,7 @@ fn Space.refill(edit self, class: SizeClass) -> Bool {
 
 // Returns a swept block that has a free slot. Empty blocks come last, since any size can use them.
 fn Space.next_block(edit self, class: SizeClass) -> Size? {
+  claim if result is not none { @blocks_ahead() < (old self).blocks_ahead() }
   claim if (old self).is_packed(class) { @is_packed(class) }
   claim if (old self).is_sound() and (old self).has_room_in(class) { @has_room_in(class) }
   claim if (old self).is_sound() and (old self).loses_no_room() {
@@ -438,6 +440,7 @@ pub fn Space.sweep_all(edit self) {
     invariant if (old self).is_sound() and (old self).loses_no_room() { @loses_no_room() }
 
     while @sweep_next(SizeClass(class)) {
+      decreases @unswept_blocks
       invariant if (old self).is_sound() { @is_sound() and @spares(old self) }
     }
   }
@@ -455,6 +458,7 @@ fn Space.sweep_next(edit self, class: SizeClass) -> Bool {
   claim identical(@marks, old @marks)
   claim if result { @pools[class].first_swept is not none } else { identical(self, old self) }
   claim result == (old @pools[class].first_unswept is not none)
+  claim @unswept_blocks == old @unswept_blocks - Int(result)
   claim every other: SizeClass { other == class or @pools[other] == old @pools[other] }
   claim if (old self).adds_up() { @adds_up() }
 

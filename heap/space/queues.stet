@@ -9,6 +9,11 @@ spec fn Space.is_listed_from(self, first: Int) -> Bool {
   }
 }
 
+// How many more blocks the pools could move on to.
+spec fn Space.blocks_ahead(self) -> Int {
+  @empty_blocks + @stages.count(stage => stage is not :unlisted)
+}
+
 spec fn stages_match(stages: [Stage], blocks: [Block]) -> Bool {
   every block in 0..min(stages.size, blocks.size) {
     match stages[block] {
