@@ -160,6 +160,7 @@ pub fn Heap.allocate(edit self, layout: Layout, references: [Ref?] = [], length:
     @has(result) and not (old self).is_reachable(result.address, references)
   }
 
+  claim if was_intact and succeeds { @space.has_right_slot(result.address, needed) }
   claim if was_intact and succeeds { @layout(result) == layout and @length(result) == length }
   claim if was_intact and succeeds {
     @shapes.get(layout.number) is some(declared)

@@ -96,11 +96,12 @@ pub spec fn Heap.has_no_garbage(self, before: Heap, kept: [Ref?]) -> Bool {
   }
 }
 
-// An object with this header is at the address, and all of its fields are zeros.
+// An object with this header is at the address, in a slot of its size, and its fields are zeros.
 spec fn Heap.is_blank(self, address: Int, header: Header) -> Bool {
   end = view(@space, @shapes).end_of(address)
   @space.marks.contains(address)
     and end <= @space.memory.size
+    and @space.has_right_slot(address, @size_of(Layout { number: header.layout }, header.length))
     and word_at(@space.memory, address) == header.layout
     and word_at(@space.memory, address + 4) == header.length
     and every at in address + header_size..end { @space.memory[at] == 0 }

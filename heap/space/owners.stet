@@ -36,7 +36,16 @@ pub spec fn Space.has_given(self, before: Space, address: Int, size: Int) -> Boo
       @marks.contains(other) == (other == address or before.marks.contains(other))
     })
     and 0 <= address <= @memory.size - size
+    and @has_right_slot(address, size)
     and every at in address..address + size { @owner(at) == address and @memory[at] == 0 }
+}
+
+// Unless it's too large for any, an object of this size is in the smallest slot that holds it.
+pub spec fn Space.has_right_slot(self, address: Int, size: Int) -> Bool {
+  size > max_slot_size
+    or (@blocks.get(address / block_size) is some(block)
+      and block.contents is :slots(class)
+      and sizes.is_class_for(size, class))
 }
 
 // Whatever a pool hands out next is a whole slot that's unmarked and blank, and the bytes that are
