@@ -123,3 +123,18 @@ test "a large vector keeps its items alive, though they overflow the stack" {
   heap.collect()
   expect heap.stats().empty_blocks == 32
 }
+
+test "stack overflows are counted over all roots and collections" {
+  var heap = Heap.new(Options { mark_stack_size: 1 })
+  pair = heap.declare(Shape { references: 2 })
+
+  // The second child of each pair finds the stack full.
+  for _ in 0..3 {
+    _ = heap.add_root(heap.allocate(pair, [heap.allocate(pair), heap.allocate(pair)]))
+  }
+
+  for round in 1..=2 {
+    heap.collect()
+    expect heap.stats().stack_overflows == 3 * round
+  }
+}

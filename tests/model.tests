@@ -231,6 +231,10 @@ fn World.collect(edit self) {
 
   // No block has been swept yet, so the only free bytes are those of empty blocks.
   expect @heap.stats().bytes.free == @heap.stats().empty_blocks * block
+
+  // Each block that has both a survivor and an unused slot is waiting.
+  expect @heap.stats().unswept_blocks == @occupants(@heap.stats().size)
+    .count(sizes => sizes is [size, ..] and (sizes.size + 1) * size <= block)
 }
 
 fn World.sweep_all(edit self) {
