@@ -209,8 +209,8 @@ pub fn Heap.allocate(edit self, layout: Layout, references: [Ref?] = [], length:
 
   prove if was_intact { @holds_all(references) and @is_intact() }
   for index, target in references {
-    invariant @space.has_tables_of(blank.space)
-    invariant if was_intact { holds_objects(@space, @shapes) }
+    // Each write leaves the heap sound.
+    invariant @space.has_tables_of(blank.space) and if was_intact { holds_objects(@space, @shapes) }
 
     // Only the references so far have been written.
     invariant objects.differs_only_in(
@@ -289,7 +289,6 @@ pub fn Heap.get(self, object: Ref, index: Int) -> Ref? {
 
   at = @fields(object).reference_at(index)
   address = try objects.read_reference(@space.memory, at)
-  prove view(@space, @shapes).refers_to(object.address, address)
   Ref { address }
 }
 
@@ -342,7 +341,6 @@ pub fn Heap.get_root(self, root: Root) -> Ref? {
   claim if result is some(object) { @is_reachable(object.address, []) }
 
   address = try @roots.get(root.index)
-  proof graph.reaches_itself(view(@space, @shapes), address)
   Ref { address }
 }
 

@@ -123,6 +123,7 @@ pub proof fn same_graph(before: Space, after: Space, shapes: [Shape]) {
     }
   }
 
+  // The objects are also kept from `after` back to `before`.
   prove every address: Int {
     if after.marks.contains(address) { is_kept(after, before, shapes, address) }
   } by {

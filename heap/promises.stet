@@ -193,6 +193,4 @@ pub proof fn Heap.same_words(self, before: Heap, object: Ref) {
   claim every at in object.address..now.middle_of(object.address) - 3 {
     word_at(now.memory, at) == word_at(earlier.memory, at)
   }
-
-  integrity.same_header(earlier, now, object.address)
 }

@@ -204,7 +204,6 @@ fn Space.refill(edit self, class: SizeClass) -> Bool {
 
   while @pools[class].free_bits == 0 {
     decreases (@blocks_ahead(), @pools[class].words_left)
-    invariant if (old self).is_packed(class) { @is_packed(class) }
     invariant if (old self).is_sound() { @is_sound() and @spares(old self) }
     invariant if (old self).is_sound() and (old self).loses_no_room() { @loses_no_room() }
 
@@ -435,14 +434,13 @@ pub fn Space.sweep_all(edit self) {
     // The smaller sizes have no block left to sweep.
     invariant every done in 0..class { @pools[done].first_unswept is none }
 
-    // No object has been harmed, and no room lost.
+    // No object has been harmed.
     invariant if (old self).is_sound() { @is_sound() and @spares(old self) }
+
+    // No room has been lost.
     invariant if (old self).is_sound() and (old self).loses_no_room() { @loses_no_room() }
 
-    while @sweep_next(SizeClass(class)) {
-      decreases @unswept_blocks
-      invariant if (old self).is_sound() { @is_sound() and @spares(old self) }
-    }
+    while @sweep_next(SizeClass(class)) { decreases @unswept_blocks }
   }
 
   prove every stage in @stages { stage is not :unswept(_) }
