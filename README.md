@@ -40,7 +40,7 @@ That prints `ann: 11 bytes are live`. demo/main.stet is a tiny stack machine to 
 | `collect()`, `sweep_all()` | Marks now, or finishes sweeping now. You never have to call either. |
 | `stats()` | Reports the heap's size, its live, free, overhead and unswept bytes, its empty blocks, and `should_grow`. |
 
-An object takes 8 bytes for its header and 4 for each reference, and is rounded up to one of 26 slot sizes, or above 2048 bytes to whole blocks. The side tables take about 4% more than the heap, and grow only when it does.
+An object takes 8 bytes for its header and 4 for each reference, and is rounded up to one of 26 slot sizes, or above 2048 bytes to whole blocks. The side tables add about 4% to the heap's size, and grow only when it does.
 
 ## What's proved
 These hold for any shapes, any order of calls and any size of mark stack, including 0.
@@ -56,7 +56,7 @@ The claims are on `Heap` and its methods in marksweep.stet, in terms that heap/p
 
 Your program has nothing to prove about how it uses the heap. If it has claims of its own, its first `stet prove` also repeats the heap's proofs, which takes about a minute.
 
-The proofs stop at calls that return or fail, and don't show that a correct call never panics. Nor can they tell that a `Ref`, `Layout` or `Root` is from another heap, or that a collected `Ref`'s address has been reused. The heap stays sound then, but you get another object.
+The proofs stop at calls that return or fail, and don't show that a correct call never panics. Nor can they tell that a `Ref`, `Layout` or `Root` is from another heap, or that a collected `Ref`'s address has been reused. The heap stays sound then, but the call acts on another object or root.
 
 ## What's only tested
 - How the bytes that aren't unswept divide into live, free and overhead, and the count that `stats` gives of stack overflows.
@@ -67,7 +67,7 @@ The proofs stop at calls that return or fail, and don't show that a correct call
 tests/model.tests runs random programs beside a plain model, with mark stacks of 0 to 4 entries, and checks the proved rules too. test/largest.sh fills a heap of 4 GiB. test/importer.sh builds the example above in a new project, and test/importer_with_claims.sh proves a program that has a claim of its own and writes bytes in many ways.
 
 ## What's checked at run time
-Each `Ref`, `Root`, index and length that you pass is checked, and a mistake panics. tests/misuse.tests tries those.
+Each `Ref`, `Root`, index and length that you pass is checked, and one that this heap doesn't have panics. tests/misuse.tests tries those. Another heap's handle passes if it matches one of this heap's own.
 
 ## Speed
 These are rough times from one core of the development machine, by `stet build bench/main.stet -o tmp/bench && tmp/bench`.
