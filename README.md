@@ -64,7 +64,7 @@ The proofs stop at calls that return or fail, and don't show that a correct call
 - An allocation sweeps at most one block, and an unreachable object lasts until the next collection.
 - A correct call doesn't panic, and marking scans each object once.
 
-tests/model.tests runs random programs beside a plain model, with mark stacks of 0 to 4 entries, and checks the proved rules too. test/largest.sh fills a heap of 4 GiB. test/importer.sh builds the example above in a new project, and test/importer_with_claims.sh proves a program that has a claim of its own and writes bytes in many ways.
+tests/model.tests runs random programs beside a plain model, with mark stacks of 0 to 4 entries, and checks the proved rules too. test/largest.sh fills a heap of 4 GiB. test/importer.sh builds the example above in a new project. slow/importer_with_claims.sh, which the gate doesn't run, proves a program that has a claim of its own and writes bytes in many ways.
 
 ## What's checked at run time
 Each `Ref`, `Root`, index and length that you pass is checked, and one that this heap doesn't have panics. tests/misuse.tests tries those. Another heap's handle passes if it matches one of this heap's own.

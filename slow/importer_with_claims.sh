@@ -1,5 +1,6 @@
 #!/bin/sh
 # A program that has claims of its own has to pass `stet prove`, however it uses the heap.
+# Run this from the package's folder, after any change to the claims.
 set -e
 package=$(pwd)
 work=$(mktemp -d)
