@@ -1,14 +1,7 @@
 # Notes
 
 ## Open questions about the spec
-- **Who grows the heap?** The spec says that the collector reports when the heap should grow, and also that the heap never grows while an unswept block could satisfy "the request". Here `allocate` grows it, up to a limit that the program sets, and `should_grow` reports that it will. There's no call to grow it by hand, since that could break the second rule.
-- **Is a block with no marks swept lazily too?** Here it counts as empty as soon as marking ends, so that any size can use it. That reads only the side bitmap. Its bytes aren't touched until an allocation takes it.
-- **Could a free slot of another size "satisfy the request"?** Here it can't. A block holds slots of one size until it's empty, so a heap that's limited to one block refuses a second size, however little of it is used. The alternative is to hand out a larger slot as a last resort.
-- **What is overhead?** Here it's the bytes of the heap that are neither an object's fields nor free: headers, padding, and the end of a block that's too short for a slot. The side bitmaps are outside the heap, and aren't counted.
-- **Is the working memory "fixed" if it grows with the heap?** Here the mark stack is fixed and a collection allocates nothing, but overflow goes to a second bitmap, which is 1/64 of the heap's size. The alternative is to rescan the heap after an overflow, which can take quadratic time.
-- **Should a `Ref`, `Layout` or `Root` from another heap always be refused?** Here it isn't, so passing another heap's `Root` to `remove_root` can free an object that's still rooted. The alternative is an id in each handle, which the program would have to give `Heap.new`.
-- **Should a collected `Ref` always be refused?** Here it refers to whichever object next takes its address, so a write through it changes that object. The alternative is a generation in each `Ref` and header.
-- **Should dropping a `Root` be a compile error?** Here it keeps its object for good, which is easy to do when `OutOfMemory` passes between `add_root` and `remove_root`. The alternative is `must finish`, which makes every caller remove each root on every path.
+None.
 
 ## Rules that must always hold
 1. An object that my program can still reach keeps its address and contents, even when the marking stack overflows, and marking always finishes.

@@ -42,6 +42,15 @@ That prints `ann: 11 bytes are live`. demo/main.stet is a tiny stack machine to 
 
 An object takes 8 bytes for its header and 4 for each reference, and is rounded up to one of 26 slot sizes, or above 2048 bytes to whole blocks. The side tables add about 4% to the heap's size, and grow only when it does.
 
+## Limits
+- Only `allocate` grows the heap, up to `max_blocks`, and `should_grow` reports that it will. You can't grow it by hand.
+- A block holds slots of one size until it's empty, so a heap that's limited to one block refuses a second size, however little of it is used. A block with no survivor counts as empty as soon as a collection ends, without being swept.
+- Overhead is headers, padding, and the end of a block that's too short for a slot. The side tables are outside the heap, so neither `stats` nor `max_blocks` counts them.
+- The mark stack is fixed, but the bitmap that takes its overflow grows with the heap, and is 1/64 of its size.
+- A `Ref`, `Layout` or `Root` from another heap isn't always refused. Passing such a `Root` to `remove_root` can free an object that's still rooted.
+- A collected `Ref` refers to whichever object next takes its address, so a write through it changes that object.
+- A `Root` that you drop without `remove_root` keeps its object for good. That's easy to do when `OutOfMemory` passes between the two calls.
+
 ## What's proved
 These hold for any shapes, any order of calls and any size of mark stack, including 0.
 - **A reachable object keeps its address and contents,** through collections, sweeps, growth and other allocations, even one that fails. Reachable means that a chain of references leads to it from a root, or from the references that you pass to `allocate`. Only `set` and a write through `bytes` change an object, and they change just the reference or the bytes that you name. Only you change a root, and two roots never share an entry of the table.
