@@ -4,19 +4,25 @@
 None.
 
 ## Rules that must always hold
-1. An object that my program can still reach keeps its address and contents, even when the marking stack overflows, and marking always finishes.
-2. Whatever my program can't reach is given back by the next collection, cycles included.
+1. An object that my program can still reach keeps its address and contents, even when the marking stack overflows, and marking always finishes. All that a collection changes in any object is to clear weak references.
+2. Whatever my program can't reach is given back by the next collection, cycles included, unless a watched or waiting object reaches it.
 3. The heap never grows while an unswept block could satisfy my request, and never past my limit.
 4. A block is swept only when I allocate its size, or ask for a full sweep.
 5. After a full sweep, live, free and overhead bytes add up to the heap's size.
-6. Collecting takes no extra memory, whatever the shape of my data.
+6. Collecting takes linear time and no extra memory, whatever the shape of my data and the size of the mark stack.
 7. A new object is blank, and overlaps no other.
 8. However my program uses the heap, it has nothing to prove about that, even if it has claims of its own.
+9. A weak reference gives the very object that I stored, or none, and a collection never clears it while that object is reachable. The first collection that finds the object unreachable does clear it.
+10. Unless I unwatch it, a watched object is never freed before I've taken it, whole. It's queued once for each watch, by the first collection that finds it unreachable and no earlier.
+11. Watching, unwatching and taking never collect, sweep or grow the heap.
+
+"Reachable" means by ordinary references alone, from a root, a waiting object or any reference given to the allocation under way.
 
 ## Other rules
 - `should_grow` is true if the last collection's survivors, with their overhead and the table of roots, came to more than half of the heap. That table counts as 8 bytes for each root that there has been at once. It's also true if an allocation forced that collection before a quarter of the heap had been allocated since the one before, counting overhead and the new object. Growing clears it, and it can stay true at the limit.
+- What a collection keeps only for the objects that it queues doesn't count among its survivors for `should_grow`. It counts as allocated since that collection. If it's still waiting at the next one, it's a survivor like any other.
 - When an allocation finds no room, the heap grows if `should_grow` is true and its limit leaves room for the object. Otherwise it collects, and grows only if there's still no room.
 - The heap grows by half, or by what the request needs if that's more, but not past its limit. It doesn't grow for a request that then wouldn't fit, and it never shrinks.
-- An object counts as live, and may be used, until a collection finds that it's unreachable.
+- An object counts as live, and may be used, until a collection frees it. That includes a waiting object, and all that it reaches.
 - A large object needs its blocks in a row, so it can be refused while that many empty blocks are scattered.
 - These are a caller's mistakes, and panic: an index outside an object's references, more initial references than it has, a length for a layout without items, and `initial_blocks` above `max_blocks`.
