@@ -10,10 +10,11 @@ import ./heap/graph { is_closed, reaches }
 import ./heap/growth
 import ./heap/integrity { holds_objects, view }
 import ./heap/marker { Marker }
-import ./heap/objects { Header, Objects, header_size, word_at }
+import ./heap/objects { Header, Objects, SizedShape, header_size, word_at }
 import ./heap/roots { Roots }
 import ./heap/sizes
 import ./heap/space { Space }
+import ./heap/weak
 
 // The heap is measured in blocks of this many bytes.
 pub const block_size = sizes.block_size
@@ -71,8 +72,10 @@ pub type Heap {
   space: Space,
   marker: Marker,
   max_blocks: BlockCount,
-  shapes: List<Shape> = [],
+  shapes: List<SizedShape> = [],
   roots: Roots = Roots.new(),
+  // The objects that have weak references. This takes no memory until there's been one.
+  weak_holders: Bitmap = Bitmap.new(),
   should_grow: Bool = false,
   used_after_collection: Size = 0,
   collections: Size = 0,
@@ -117,10 +120,10 @@ pub fn Heap.new(options: Options = Options {}) -> Heap {
 
 // Each call returns a different layout, so a program can use layouts as its type tags.
 pub fn Heap.declare(edit self, shape: Shape) -> Layout {
-  claim @shapes == old @shapes + [shape] and result.number == old @shapes.size
+  claim @shapes == old @shapes + [SizedShape.new(shape)] and result.number == old @shapes.size
 
   proof @reachable_are_marked([])
-  @shapes.push(shape)
+  @shapes.push(SizedShape.new(shape))
   proof if (old self).is_intact() { integrity.more_shapes(@space, old @shapes, @shapes) }
   Layout { number: u32(@shapes.size - 1) }
 }
@@ -129,7 +132,8 @@ pub fn Heap.declare(edit self, shape: Shape) -> Layout {
 // references are none and its bytes are zeros.
 //
 // This is the only call besides `collect` that may collect. It keeps the given references alive,
-// but any other Ref that's needed afterward has to be reachable from a root.
+// even those for weak places, but any other Ref that's needed afterward has to be reachable from a
+// root.
 pub fn Heap.allocate(edit self, layout: Layout, references: [Ref?] = [], length: Size = 0) -> Ref
     fails OutOfMemory {
   spec was_intact = (old self).is_intact()
@@ -163,8 +167,8 @@ pub fn Heap.allocate(edit self, layout: Layout, references: [Ref?] = [], length:
   claim if was_intact and succeeds { @space.has_right_slot(result.address, needed) }
   claim if was_intact and succeeds { @layout(result) == layout and @length(result) == length }
   claim if was_intact and succeeds {
-    @shapes.get(layout.number) is some(declared)
-      and @reference_count(result) == declared.references + declared.references_per_item * length
+    @shapes.get(layout.number)?.declared is some(declared)
+      and @reference_count(result) == declared.reference_count(length)
       and @bytes(result).size == declared.bytes + declared.bytes_per_item * length
   }
 
@@ -181,14 +185,17 @@ pub fn Heap.allocate(edit self, layout: Layout, references: [Ref?] = [], length:
   claim terminates
 
   shape = @shapes[layout.number]
-  if length > 0 and not shape.has_items() { panic("this layout has no items, so it has no length") }
+  if length > 0 and not shape.declared.has_items() {
+    panic("this layout has no items, so it has no length")
+  }
+
   for target in references {
     if target is some(object) { @check(object) }
   }
 
   proof @reachable_are_marked(references)
   size = objects.object_size(shape, length) else fail OutOfMemory {}
-  if references.size > shape.references + shape.references_per_item * length {
+  if references.size > shape.fixed_references + shape.item_references * length {
     panic("the object has fewer references than it was given")
   }
 
@@ -255,6 +262,11 @@ pub fn Heap.allocate(edit self, layout: Layout, references: [Ref?] = [], length:
     }
   }
 
+  if shape.has_weak_references {
+    @weak_holders.cover(@space.block_count())
+    @weak_holders.add(address)
+  }
+
   Ref { address }
 }
 
@@ -281,7 +293,8 @@ pub fn Heap.reference_count(self, object: Ref) -> Size {
   @fields(object).reference_count()
 }
 
-// Returns one of an object's references. The fixed ones come first, and then those of its items.
+// Returns one of an object's references. The ordinary ones come before the weak ones. Within each
+// kind, the fixed ones come first, and then those of its items.
 pub fn Heap.get(self, object: Ref, index: Int) -> Ref? {
   claim @has(object)
   claim if result is some(target) { @refers_to(object, target) }
@@ -359,7 +372,8 @@ pub fn Heap.remove_root(edit self, take root: Root) {
   @roots.remove(root.index)
 }
 
-// Marks everything that the roots reach. The rest is swept later, as allocations need its slots.
+// Marks everything that the roots reach, and clears the weak references to the rest. That's swept
+// later, as allocations need its slots.
 pub fn Heap.collect(edit self) {
   claim if (old self).is_intact() {
     every object: Ref { @has(object) == (old self).is_reachable(object.address, []) }
@@ -432,10 +446,13 @@ fn Heap.collect_keeping(edit self, kept: [Ref?]) {
   claim @space.memory == old @space.memory
 
   proof @reachable_are_marked(kept)
-  @space.remark((memory, edit marks) => {
-    mark_all(edit @marker, @roots, kept, Objects { memory, shapes: @shapes }, edit marks)
+  @space.remark((edit memory, edit marks) => {
+    live = mark_all(edit @marker, @roots, kept, Objects { memory, shapes: @shapes }, edit marks)
+    weak.clear_all(edit memory, @shapes, @weak_holders, marks)
+    live
   })
 
+  @weak_holders.intersect(@space.marks)
   @collections += 1
   @used_after_collection = @space.used_bytes()
   @should_grow = growth.is_crowded(@space.used_bytes() + @roots.table_size(), @space.memory.size)

@@ -19,7 +19,7 @@ pub spec fn Bitmap.contains(self, address: Int) -> Bool {
     and has_bit(word, address / granule_size % 64)
 }
 
-pub spec fn Bitmap.word_count(self) -> Int { @words.size }
+pub fn Bitmap.word_count(self) -> Size { @words.size }
 
 // How many bits are set, and how many aren't.
 pub spec fn Bitmap.ones(self) -> Int {
@@ -88,6 +88,11 @@ pub fn Bitmap.clear(edit self) {
   claim @is_empty()
 
   @words.fill(0)
+}
+
+// Removes each address that isn't in `other`, which has to cover at least as many blocks.
+pub fn Bitmap.intersect(edit self, other: Bitmap) {
+  for index in 0..@words.size { @words[index] &= other.words[index] }
 }
 
 pub fn Bitmap.word(self, index: Size) -> u64 {

@@ -2,11 +2,11 @@
 // Nothing here runs.
 
 import ./graph { is_scanned, reaches }
-import ./objects { Objects, Shape, header_size, word_at }
+import ./objects { Objects, SizedShape, header_size, word_at }
 import ./space { Space }
 
 // Each marked object is whole, and refers only to marked ones.
-pub spec fn holds_objects(space: Space, shapes: [Shape]) -> Bool {
+pub spec fn holds_objects(space: Space, shapes: [SizedShape]) -> Bool {
   shapes.size <= Size.max_items() and space.is_sound() and every address: Int {
     if space.marks.contains(address) {
       is_whole(space, shapes, address) and is_scanned(view(space, shapes), space.marks, address)
@@ -14,12 +14,12 @@ pub spec fn holds_objects(space: Space, shapes: [Shape]) -> Bool {
   }
 }
 
-pub inline spec fn view(space: Space, shapes: [Shape]) -> Objects {
+pub inline spec fn view(space: Space, shapes: [SizedShape]) -> Objects {
   Objects { memory: space.memory, shapes }
 }
 
 // The object has a declared layout, and all of its bytes are its own.
-pub spec fn is_whole(space: Space, shapes: [Shape], address: Int) -> Bool {
+pub spec fn is_whole(space: Space, shapes: [SizedShape], address: Int) -> Bool {
   end = view(space, shapes).end_of(address)
   word_at(space.memory, address) < shapes.size
     and end <= space.memory.size
@@ -56,13 +56,13 @@ pub proof fn same_references(before: Objects, after: Objects, address: Int) {
 }
 
 // Says whether an object is still there, with all of its bytes.
-pub spec fn is_kept(before: Space, after: Space, shapes: [Shape], address: Int) -> Bool {
+pub spec fn is_kept(before: Space, after: Space, shapes: [SizedShape], address: Int) -> Bool {
   after.marks.contains(address)
     and has_same_bytes(before.memory, after.memory, address, view(before, shapes).end_of(address))
 }
 
 // Sweeping, growing and taking a slot leave the objects as they were.
-pub proof fn spared_objects(before: Space, after: Space, shapes: [Shape]) {
+pub proof fn spared_objects(before: Space, after: Space, shapes: [SizedShape]) {
   require holds_objects(before, shapes), after.spares(before)
   require every address: Int {
     if before.marks.contains(address) { after.marks.contains(address) }
@@ -80,7 +80,7 @@ pub proof fn spared_objects(before: Space, after: Space, shapes: [Shape]) {
 }
 
 // If every object is kept, then so is every chain of references.
-proof fn kept_graph(before: Space, after: Space, shapes: [Shape]) {
+proof fn kept_graph(before: Space, after: Space, shapes: [SizedShape]) {
   require holds_objects(before, shapes)
   require every address: Int {
     if before.marks.contains(address) { is_kept(before, after, shapes, address) }
@@ -108,7 +108,7 @@ proof fn kept_graph(before: Space, after: Space, shapes: [Shape]) {
 }
 
 // If no object has been added either, there's no new chain.
-pub proof fn same_graph(before: Space, after: Space, shapes: [Shape]) {
+pub proof fn same_graph(before: Space, after: Space, shapes: [SizedShape]) {
   require holds_objects(before, shapes), holds_objects(after, shapes)
   require identical(after.marks, before.marks)
   require every address: Int {
@@ -134,7 +134,7 @@ pub proof fn same_graph(before: Space, after: Space, shapes: [Shape]) {
   kept_graph(after, before, shapes)
 }
 
-pub proof fn more_shapes(space: Space, before: [Shape], after: [Shape]) {
+pub proof fn more_shapes(space: Space, before: [SizedShape], after: [SizedShape]) {
   require holds_objects(space, before), before.is_prefix_of(after), after.size <= Size.max_items()
   claim holds_objects(space, after)
 
@@ -154,7 +154,7 @@ pub spec fn is_write(before: Space, after: Space, from: Int, to: Int) -> Bool {
 pub proof fn other_objects(
   before: Space,
   after: Space,
-  shapes: [Shape],
+  shapes: [SizedShape],
   object: Int,
   from: Int,
   to: Int,
@@ -174,7 +174,7 @@ pub proof fn other_objects(
 }
 
 // A program may write anything in an object's bytes.
-pub proof fn bytes_written(before: Space, after: Space, shapes: [Shape], object: Int) {
+pub proof fn bytes_written(before: Space, after: Space, shapes: [SizedShape], object: Int) {
   spec heap = view(before, shapes)
 
   require holds_objects(before, shapes), before.marks.contains(object)
@@ -187,7 +187,13 @@ pub proof fn bytes_written(before: Space, after: Space, shapes: [Shape], object:
   same_references(heap, view(after, shapes), object)
 }
 
-pub proof fn reference_written(before: Space, after: Space, shapes: [Shape], object: Int, at: Int) {
+pub proof fn reference_written(
+  before: Space,
+  after: Space,
+  shapes: [SizedShape],
+  object: Int,
+  at: Int,
+) {
   spec heap = view(before, shapes)
 
   require holds_objects(before, shapes), before.marks.contains(object)
@@ -224,7 +230,7 @@ pub proof fn header_written(
   before: Space,
   given: Space,
   after: Space,
-  shapes: [Shape],
+  shapes: [SizedShape],
   object: Int,
   size: Int,
 ) {

@@ -67,7 +67,7 @@ pub fn Marker.mark(edit self, root: u32, heap: Objects, edit marks: Bitmap) -> I
 
     spec left = work.size() + marks.zeros()
     source = ring[scanned & (ring_size - 1)]
-    fields = heap.fields(source)
+    fields = heap.traced_fields(source)
     scanned += 1
     live_bytes += fields.size()
     for at in fields.start..fields.middle by reference_size {

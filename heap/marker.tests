@@ -1,6 +1,6 @@
 import ./sizes { block_size }
 
-const shapes = [objects.Shape { references_per_item: 1 }]
+const shapes = [objects.SizedShape.new(objects.Shape { references_per_item: 1 })]
 
 // Nodes are this far apart, so that a few of them span several blocks.
 const spacing = 1024

@@ -1,4 +1,4 @@
-// How an object is stored: a header, then all of its references, and then all of its bytes.
+// How an object is stored: a header, its ordinary references, its weak ones, and then its bytes.
 //
 // The header is the number of the object's layout and then its length, in 32 bits each. A reference
 // is stored as its target's address plus one, so that memory full of zeros refers to nothing.
@@ -10,28 +10,67 @@ pub const reference_size = 4
 
 pub type Count = Int where 0 <= it <= max_heap_size
 
-// Describes a kind of object. Each has a fixed number of references and of bytes, and may have more
-// of either for each of its items, as a vector or a string does. The collector follows the
-// references, and never looks at the bytes.
+// Describes a kind of object. Each has a fixed number of references, weak references and bytes, and
+// may have more of them for each of its items, as a vector or a string does. The collector follows
+// the ordinary references, clears the weak ones whose targets are unreachable, and never looks at
+// the bytes.
 pub data Shape {
   references: Count = 0,
   bytes: Count = 0,
   references_per_item: Count = 0,
   bytes_per_item: Count = 0,
+  weak_references: Count = 0,
+  weak_references_per_item: Count = 0,
 }
 
-pub fn Shape.has_items(self) -> Bool { @references_per_item > 0 or @bytes_per_item > 0 }
+pub fn Shape.has_items(self) -> Bool {
+  @references_per_item > 0 or @bytes_per_item > 0 or @weak_references_per_item > 0
+}
+
+// The number of references of both kinds, in an object with this many items.
+pub spec fn Shape.reference_count(self, length: Int) -> Int {
+  @references + @weak_references + (@references_per_item + @weak_references_per_item) * length
+}
+
+type Total = Int where 0 <= it <= header_size + (2 * reference_size + 1) * max_heap_size
+
+// A shape with its totals, which are added up once so that no use of an object has to.
+pub data SizedShape {
+  declared: Shape,
+  fixed_references: Total,
+  item_references: Total,
+  fixed_size: Total,
+  item_size: Total,
+  has_weak_references: Bool,
+}
+  where fixed_references == declared.references + declared.weak_references
+    and item_references == declared.references_per_item + declared.weak_references_per_item
+    and fixed_size == header_size + fixed_references * reference_size + declared.bytes
+    and item_size == item_references * reference_size + declared.bytes_per_item
+    and has_weak_references == (declared.weak_references + declared.weak_references_per_item > 0)
+
+pub fn SizedShape.new(shape: Shape) -> SizedShape {
+  claim result.declared == shape
+
+  fixed_references = shape.references + shape.weak_references
+  item_references = shape.references_per_item + shape.weak_references_per_item
+  SizedShape {
+    declared: shape,
+    fixed_references,
+    item_references,
+    fixed_size: header_size + fixed_references * reference_size + shape.bytes,
+    item_size: item_references * reference_size + shape.bytes_per_item,
+    has_weak_references: shape.weak_references + shape.weak_references_per_item > 0,
+  }
+}
 
 // Returns the size of an object with its header, or none if no heap could hold it.
-pub fn object_size(shape: Shape, length: Size) -> Count? {
-  spec references = shape.references + shape.references_per_item * length
-  spec size =
-    header_size + references * reference_size + shape.bytes + shape.bytes_per_item * length
+pub fn object_size(shape: SizedShape, length: Size) -> Count? {
+  spec bytes = shape.declared.bytes + shape.declared.bytes_per_item * length
+  spec size = header_size + shape.declared.reference_count(length) * reference_size + bytes
   claim if result is some(found) { found == size } else { size > max_heap_size }
 
-  fixed_size = header_size + shape.references * reference_size + shape.bytes
-  item_size = shape.references_per_item * reference_size + shape.bytes_per_item
-  Count.of(i128(length) * item_size + fixed_size)
+  Count.of(i128(length) * shape.item_size + shape.fixed_size)
 }
 
 pub data Header { layout: u32, length: u32 }
@@ -56,7 +95,7 @@ pub data Fields { start: Int, middle: Int, end: Int }
 
 // A heap's memory, with the shapes that its headers name. Only the heap writes headers and
 // references, so they're trusted: this isn't for reading bytes from outside.
-pub data Objects { memory: [u8], shapes: [Shape] }
+pub data Objects { memory: [u8], shapes: [SizedShape] }
 
 pub inline fn Objects.fields(self, address: u32) -> Fields {
   claim result.start == address + header_size
@@ -65,8 +104,18 @@ pub inline fn Objects.fields(self, address: u32) -> Fields {
   header = read_header(@memory, address)
   shape = @shapes[header.layout]
   start = Int(address) + header_size
-  middle = start + (shape.references + shape.references_per_item * header.length) * reference_size
-  Fields { start, middle, end: middle + shape.bytes + shape.bytes_per_item * header.length }
+  middle = start + (shape.fixed_references + shape.item_references * header.length) * reference_size
+  Fields { start, middle, end: address + shape.fixed_size + shape.item_size * header.length }
+}
+
+// Returns an object's fields as the marker sees them, with the weak references among the bytes.
+pub inline fn Objects.traced_fields(self, address: u32) -> Fields {
+  header = read_header(@memory, address)
+  shape = @shapes[header.layout]
+  start = Int(address) + header_size
+  count = shape.declared.references + shape.declared.references_per_item * header.length
+  middle = start + count * reference_size
+  Fields { start, middle, end: address + shape.fixed_size + shape.item_size * header.length }
 }
 
 pub fn Fields.size(self) -> Int { @end - @start }
@@ -113,14 +162,17 @@ pub spec fn differs_only_in(before: [u8], after: [u8], from: Int, to: Int) -> Bo
     and every at in 0..after.size { from <= at < to or after[at] == before[at] }
 }
 
+spec fn Objects.shape_of(self, address: Int) -> Shape {
+  @shapes.get(word_at(@memory, address))?.declared else Shape {}
+}
+
 // Where an object's references end, and its bytes start.
 pub spec fn Objects.middle_of(self, address: Int) -> Int {
   opaque
 
   claim result >= address + header_size and (result - address) % reference_size == 0
 
-  shape = @shapes.get(word_at(@memory, address)) else Shape {}
-  count = shape.references + shape.references_per_item * word_at(@memory, address + 4)
+  count = @shape_of(address).reference_count(word_at(@memory, address + 4))
   address + header_size + count * reference_size
 }
 
@@ -129,7 +181,7 @@ pub spec fn Objects.end_of(self, address: Int) -> Int {
 
   claim result >= @middle_of(address)
 
-  shape = @shapes.get(word_at(@memory, address)) else Shape {}
+  shape = @shape_of(address)
   @middle_of(address) + shape.bytes + shape.bytes_per_item * word_at(@memory, address + 4)
 }
 

@@ -70,8 +70,8 @@ spec fn has_marked(marks: Bitmap, heap: Objects, roots: Roots, limit: Int, kept:
 
 // The size of an object with its header, or 0 if there's no such layout.
 pub spec fn Heap.size_of(self, layout: Layout, length: Int) -> Int {
-  shape = @shapes.get(layout.number) else return 0
-  references = shape.references + shape.references_per_item * length
+  shape = @shapes.get(layout.number)?.declared else return 0
+  references = shape.reference_count(length)
   header_size + references * objects.reference_size + shape.bytes + shape.bytes_per_item * length
 }
 

@@ -310,10 +310,10 @@ fn find_run(blocks: [Block], from: Size, count: Size) -> Size? {
 }
 
 // Replaces the marks with those that `mark` sets, which returns the size of their objects' fields.
-// It sweeps nothing, and writes nothing in the memory.
-pub fn Space.remark(edit self, mark: fn([u8], edit Bitmap) -> Int) {
+// It sweeps nothing.
+pub fn Space.remark(edit self, mark: fn(edit [u8], edit Bitmap) -> Int) {
   @marks.clear()
-  live = mark(@memory, edit @marks)
+  live = mark(edit @memory, edit @marks)
   @classify_all(live)
 }
 

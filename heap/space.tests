@@ -52,7 +52,7 @@ test "a large object takes the lowest gap that's long enough" {
   for _ in 0..10 { _ = space.allocate(4096, 8) }
 
   // This leaves gaps at blocks 0, 2 to 3, and 5 to 9.
-  space.remark((_, edit marks) => {
+  space.remark((edit _, edit marks) => {
     for block in [1, 4] { marks.add(u32(block * 4096)) }
     2 * 4088
   })

@@ -19,10 +19,13 @@ const shapes = [
   Shape { references: 2, bytes: 1000 },
   Shape { bytes_per_item: 1 },
   Shape { references: 1, bytes: 3, references_per_item: 1, bytes_per_item: 2 },
+  Shape { weak_references: 1 },
+  Shape { references: 1, weak_references_per_item: 1 },
+  Shape { bytes: 5, references_per_item: 1, weak_references: 2, weak_references_per_item: 1 },
 ]
 
-// Every one of an object's bytes is `filler`.
-data Object { layout: Layout, references: List<Ref?>, byte_count: Int, filler: u8 }
+// Every one of an object's bytes is `filler`. Its references after the first `ordinary` are weak.
+data Object { layout: Layout, references: List<Ref?>, ordinary: Int, byte_count: Int, filler: u8 }
 
 fn Object.field_size(self) -> Int { 4 * @references.size + @byte_count }
 
@@ -56,11 +59,17 @@ fn World.forget_unreachable(edit self, kept: [Ref?]) {
   while waiting.pop() is some(next) {
     if next is some(object) and not found.has(object) {
       found.add(object)
-      waiting.extend(@objects[object].references)
+      waiting.extend(@objects[object].references[..@objects[object].ordinary])
     }
   }
 
   @objects.retain((object, _) => found.has(object))
+  for ref in @objects.keys() {
+    edit object = @objects[ref]
+    for edit target in object.references[object.ordinary..] {
+      if target is some(other) and not found.has(other) { target = none }
+    }
+  }
 }
 
 // Returns the slot sizes of the objects that are in each block.
@@ -125,10 +134,14 @@ fn World.allocate(edit self) {
   kind = @rng.below(shapes.size)
   shape = shapes[kind]
   longest = if @rng.chance(0.2) { 3000 } else { 12 }
-  length = if shape.bytes_per_item > 0 { @rng.below(longest) } else { 0 }
+  per_item = shape.bytes_per_item + shape.references_per_item + shape.weak_references_per_item
+  length = if per_item > 0 { @rng.below(longest) } else { 0 }
+  ordinary = shape.references + length * shape.references_per_item
+  weak = shape.weak_references + length * shape.weak_references_per_item
   var object = Object {
     layout: @layouts[kind],
-    references: List.filled(shape.references + length * shape.references_per_item, none),
+    references: List.filled(ordinary + weak, none),
+    ordinary,
     byte_count: shape.bytes + length * shape.bytes_per_item,
     filler: 0,
   }

@@ -1,0 +1,15 @@
+import marksweep { Heap, Layout, Ref, Shape }
+
+pub const pair_shape = Shape { references: 2 }
+pub const string_shape = Shape { bytes_per_item: 1 }
+pub const box_shape = Shape { weak_references: 1 }
+
+pub fn make_string(edit heap: Heap, string: Layout, text: Str) -> Ref {
+  object = heap.allocate(string, length: text.size)
+  heap.bytes(object).copy_from(text)
+  object
+}
+
+pub fn references_of(heap: Heap, object: Ref) -> List<Ref?> {
+  List.filled_by(heap.reference_count(object), index => heap.get(object, index))
+}
