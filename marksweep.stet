@@ -14,6 +14,7 @@ import ./heap/objects { Header, Objects, SizedShape, header_size, word_at }
 import ./heap/roots { Roots }
 import ./heap/sizes
 import ./heap/space { Space }
+import ./heap/watches { Watches }
 import ./heap/weak
 
 // The heap is measured in blocks of this many bytes.
@@ -56,7 +57,7 @@ OutOfMemory is Shown {
 pub data Stats {
   // The size of the heap, in bytes.
   size: Size,
-  // An object counts as live until a collection finds that it's unreachable.
+  // An object counts as live until a collection frees it, so one that's waiting does too.
   bytes: Usage,
   empty_blocks: Size,
   unswept_blocks: Size,
@@ -66,6 +67,9 @@ pub data Stats {
   collections: Size,
   // How many times an object has found the mark stack full, in all collections.
   stack_overflows: Size,
+  // How many objects are watched, and how many are waiting to be taken. None is both.
+  watched: Size = 0,
+  waiting: Size = 0,
 }
 
 pub type Heap {
@@ -74,6 +78,7 @@ pub type Heap {
   max_blocks: BlockCount,
   shapes: List<SizedShape> = [],
   roots: Roots = Roots.new(),
+  watches: Watches = Watches.new(),
   // The objects that have weak references. This takes no memory until there's been one.
   weak_holders: Bitmap = Bitmap.new(),
   should_grow: Bool = false,
@@ -372,8 +377,31 @@ pub fn Heap.remove_root(edit self, take root: Root) {
   @roots.remove(root.index)
 }
 
-// Marks everything that the roots reach, and clears the weak references to the rest. That's swept
-// later, as allocations need its slots.
+// Asks to get an object back when it dies. The first collection that finds it unreachable ends the
+// watch and puts it in a queue, where it waits for `take_waiting`, with all that it reaches. This
+// does nothing if it's already watched or waiting.
+pub fn Heap.watch(edit self, object: Ref) {
+  @check(object)
+  @watches.add(object.address)
+}
+
+// Ends an object's watch, or withdraws it from the queue. Otherwise this does nothing.
+pub fn Heap.unwatch(edit self, object: Ref) {
+  @check(object)
+  @watches.remove(object.address)
+}
+
+// Takes the next object from the queue. Those of an earlier collection come first, and within one
+// collection the latest watched does. It's an ordinary object again, so root it if it's needed
+// after the next `allocate`.
+pub fn Heap.take_waiting(edit self) -> Ref? {
+  address = try @watches.take_waiting()
+  Ref { address }
+}
+
+// Marks everything that the roots and the waiting objects reach, and clears the weak references to
+// the rest. It queues the watched objects among those, and keeps what they reach. What's left is
+// swept later, as allocations need its slots.
 pub fn Heap.collect(edit self) {
   claim if (old self).is_intact() {
     every object: Ref { @has(object) == (old self).is_reachable(object.address, []) }
@@ -423,6 +451,8 @@ pub fn Heap.stats(self) -> Stats {
     should_grow: @should_grow,
     collections: @collections,
     stack_overflows: @marker.overflows,
+    watched: @watches.watched_count(),
+    waiting: @watches.waiting_count(),
   }
 }
 
@@ -446,12 +476,20 @@ fn Heap.collect_keeping(edit self, kept: [Ref?]) {
   claim @space.memory == old @space.memory
 
   proof @reachable_are_marked(kept)
-  @space.remark((edit memory, edit marks) => {
-    live = mark_all(edit @marker, @roots, kept, Objects { memory, shapes: @shapes }, edit marks)
-    weak.clear_all(edit memory, @shapes, @weak_holders, marks)
-    live
+  @space.unmark_all()
+  var live = @space.mark((memory, edit marks) => {
+    mark_all(edit @marker, @roots, kept, Objects { memory, shapes: @shapes }, edit marks)
   })
 
+  live += @mark_waiting()
+
+  // Just the reachable objects are marked now. Those that join the queue are kept too, but only
+  // after every weak reference and watch has seen them as unreachable.
+  weak.clear_all(edit @space.memory, @shapes, @weak_holders, @space.marks)
+  @watches.queue_unmarked(@space.marks)
+  live += @mark_waiting()
+
+  @space.classify_all(live)
   @weak_holders.intersect(@space.marks)
   @collections += 1
   @used_after_collection = @space.used_bytes()
@@ -492,6 +530,19 @@ fn mark_all(
   }
 
   live
+}
+
+// Marks what the waiting objects reach, and returns the size of the fields of those that it marked.
+fn Heap.mark_waiting(edit self) -> Int {
+  @space.mark((memory, edit marks) => {
+    var live = 0
+    for index in 0..@watches.index_limit() {
+      object = @watches.waiting_at(index) else continue
+      live += @marker.mark(object, Objects { memory, shapes: @shapes }, edit marks)
+    }
+
+    live
+  })
 }
 
 // Makes a blank object, unless the space has no room for it.

@@ -309,17 +309,18 @@ fn find_run(blocks: [Block], from: Size, count: Size) -> Size? {
   none
 }
 
-// Replaces the marks with those that `mark` sets, which returns the size of their objects' fields.
-// It sweeps nothing.
-pub fn Space.remark(edit self, mark: fn(edit [u8], edit Bitmap) -> Int) {
-  @marks.clear()
-  live = mark(edit @memory, edit @marks)
-  @classify_all(live)
+// Starts a collection, which goes on with `mark` and has to end with `classify_all`. None of those
+// sweeps, or writes in the memory.
+pub fn Space.unmark_all(edit self) { @marks.clear() }
+
+// Adds the marks that `trace` sets, which returns the size of their objects' fields.
+pub fn Space.mark(edit self, trace: fn([u8], edit Bitmap) -> Int) -> Int {
+  trace(@memory, edit @marks)
 }
 
 // Starts the pools and the counts again from the marks. `live` is the size of their objects'
 // fields.
-fn Space.classify_all(edit self, live: Int) {
+pub fn Space.classify_all(edit self, live: Int) {
   spec is_placed =
     old @memory.size == old @blocks.size * block_size and marks_are_placed(old @marks, old @blocks)
   claim if is_placed and old @search_starts.size == old @blocks.size { @loses_no_room() }

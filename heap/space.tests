@@ -52,11 +52,13 @@ test "a large object takes the lowest gap that's long enough" {
   for _ in 0..10 { _ = space.allocate(4096, 8) }
 
   // This leaves gaps at blocks 0, 2 to 3, and 5 to 9.
-  space.remark((edit _, edit marks) => {
+  space.unmark_all()
+  live = space.mark((_, edit marks) => {
     for block in [1, 4] { marks.add(u32(block * 4096)) }
     2 * 4088
   })
 
+  space.classify_all(live)
   expect space.allocate(6 * 4096, 8) is none
   expect space.allocate(3 * 4096, 8) == 5 * 4096
   expect space.allocate(2 * 4096, 8) == 2 * 4096

@@ -13,3 +13,9 @@ pub fn make_string(edit heap: Heap, string: Layout, text: Str) -> Ref {
 pub fn references_of(heap: Heap, object: Ref) -> List<Ref?> {
   List.filled_by(heap.reference_count(object), index => heap.get(object, index))
 }
+
+pub fn take_all(edit heap: Heap) -> List<Ref> {
+  var taken = List<Ref>()
+  while heap.take_waiting() is some(object) { taken.push(object) }
+  taken
+}

@@ -23,6 +23,8 @@ table Mistake        | message: Str {
   dangling_layout    | dangling
   dangling_length    | dangling
   dangling_count     | dangling
+  dangling_watched   | dangling
+  dangling_unwatched | dangling
   foreign_root_read  | foreign
   foreign_root_set   | foreign
   foreign_root_gone  | foreign
@@ -57,6 +59,8 @@ fn make(mistake: Mistake) {
     :dangling_layout => _ = heap.layout(collected)
     :dangling_length => _ = heap.length(collected)
     :dangling_count => _ = heap.reference_count(collected)
+    :dangling_watched => heap.watch(collected)
+    :dangling_unwatched => heap.unwatch(collected)
     :foreign_root_read => _ = heap.get_root(foreign_root)
     :foreign_root_set => heap.set_root(foreign_root, object)
     :foreign_root_gone => heap.remove_root(foreign_root)

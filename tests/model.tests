@@ -42,6 +42,8 @@ type World {
   roots: List<Root> = [],
   root_targets: List<Ref?> = [],
   objects: Map<Ref, Object> = Map(),
+  watched: List<Ref> = [],
+  waiting: List<Ref?> = [],
   // The heap's table has an entry for each root that there has ever been at once.
   most_roots: Int = 0,
   used_after_collection: Int = 0,
@@ -54,16 +56,27 @@ fn World.pick(edit self) -> Ref? {
   if @rng.chance(0.15) { none } else { @rng.choice(@objects.keys()) }
 }
 
-fn World.forget_unreachable(edit self, kept: [Ref?]) {
-  var found = Set<Ref>(), waiting = @root_targets + kept
-  while waiting.pop() is some(next) {
+fn World.reached_from(self, starts: [Ref?]) -> Set<Ref> {
+  var found = Set<Ref>(), pending = copy starts
+  while pending.pop() is some(next) {
     if next is some(object) and not found.has(object) {
       found.add(object)
-      waiting.extend(@objects[object].references[..@objects[object].ordinary])
+      pending.extend(@objects[object].references[..@objects[object].ordinary])
     }
   }
 
-  @objects.retain((object, _) => found.has(object))
+  found
+}
+
+fn World.forget_unreachable(edit self, kept: [Ref?]) {
+  found = @reached_from(@root_targets + kept + @waiting)
+  for object in reverse @watched {
+    if not found.has(object) { @waiting.push(object) }
+  }
+
+  @watched.retain(object => found.has(object))
+  held = @reached_from(@waiting)
+  @objects.retain((object, _) => found.has(object) or held.has(object))
   for ref in @objects.keys() {
     edit object = @objects[ref]
     for edit target in object.references[object.ordinary..] {
@@ -207,6 +220,7 @@ fn World.check_stats(self) {
   expect stats.bytes.live == live and stats.bytes.overhead == used - live
   expect stats.bytes.free + stats.bytes.unswept == stats.size - used
   expect stats.should_grow == @should_grow and stats.collections == @collections
+  expect stats.watched == @watched.size and stats.waiting == @waiting.size
 }
 
 fn World.link(edit self) {
@@ -232,6 +246,26 @@ fn World.change_roots(edit self) {
   } else {
     @heap.remove_root(@roots.remove(index))
     @root_targets.remove(index)
+  }
+}
+
+fn World.change_watches(edit self) {
+  object = @pick() else return
+  match @rng.below(5) {
+    0 => {
+      @heap.unwatch(object)
+      @watched.retain(other => other != object)
+      @waiting.retain(other => other != object)
+    }
+    1 | 2 => {
+      expected = if @waiting.is_empty() { none } else { @waiting.remove(0) }
+      expect @heap.take_waiting() == expected
+      if expected is some(taken) { @check_object(taken, @objects[taken]) }
+    }
+    else => {
+      @heap.watch(object)
+      if not @waiting.has(object) { @watched.push_unique(object) }
+    }
   }
 }
 
@@ -266,7 +300,9 @@ test "the heap agrees with a plain model" (seed: u32, mark_stack_size: StackSize
   var heap = Heap.new(Options { max_blocks: limit, mark_stack_size })
   layouts = shapes.map(shape => heap.declare(shape))
   var world = World { heap, max_blocks: limit, layouts, rng: random.new(seed) }
+  does_watch = world.rng.chance(0.7)
   for _ in 0..600 {
+    if does_watch and world.rng.chance(0.4) { world.change_watches() }
     match world.rng.below(100) {
       0..=1 => world.collect()
       2 => world.sweep_all()
