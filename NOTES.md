@@ -1,7 +1,7 @@
 # Notes
 
 ## Open questions about the spec
-None.
+- **May a program that watches collect while there's still room?** The ticket allows adjusting when the heap grows. That alone can't stop endless growth: once dead watched objects fill a heap of any size, a collection frees nothing, and strings of mixed sizes keep bringing that about. So here such a heap collects early, by the rule below. The alternative is to fail with `OutOfMemory` below the limit, and have the program take what's waiting and ask again.
 
 ## Rules that must always hold
 1. An object that my program can still reach keeps its address and contents, even when the marking stack overflows, and marking always finishes. All that a collection changes in any object is to clear weak references.
@@ -20,8 +20,8 @@ None.
 
 ## Other rules
 - `should_grow` is true if the last collection's survivors, with their overhead and the table of roots, came to more than half of the heap. That table counts as 8 bytes for each root that there has been at once. It's also true if an allocation forced that collection before a quarter of the heap had been allocated since the one before, counting overhead and the new object. Growing clears it, and it can stay true at the limit.
-- What a collection keeps only for the objects that it queues doesn't count among its survivors for `should_grow`. It counts as allocated since that collection. If it's still waiting at the next one, it's a survivor like any other.
 - When an allocation finds no room, the heap grows if `should_grow` is true and its limit leaves room for the object. Otherwise it collects, and grows only if there's still no room.
+- Once the heap has grown when its last collection had queued an object, it collects early, for good. Then, if any object is watched and a quarter of the heap has been allocated since the last collection, counting overhead, an allocation collects first, room or not, and grows only if there's then no room. That's what keeps a program that drops watched objects, and takes them promptly, from growing the heap without end.
 - The heap grows by half, or by what the request needs if that's more, but not past its limit. It doesn't grow for a request that then wouldn't fit, and it never shrinks.
 - An object counts as live, and may be used, until a collection frees it. That includes a waiting object, and all that it reaches.
 - A large object needs its blocks in a row, so it can be refused while that many empty blocks are scattered.

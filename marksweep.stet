@@ -84,6 +84,11 @@ pub type Heap {
   should_grow: Bool = false,
   used_after_collection: Size = 0,
   collections: Size = 0,
+  // The last collection queued an object.
+  has_just_queued: Bool = false,
+  // The heap has grown after such a collection. If it went on collecting only when it's full, dead
+  // watched objects could fill it at any size, and it would have to grow each time.
+  collects_early: Bool = false,
 }
   // A heap starts intact and stays so. That can't be a claim on every value of the type, because
   // `bytes` lends part of the memory, and each program that wrote there would have to prove it.
@@ -145,11 +150,13 @@ pub fn Heap.allocate(edit self, layout: Layout, references: [Ref?] = [], length:
   spec needed = (old self).size_of(layout, length)
 
   // The heap grows only if none of its blocks, swept or not, could take the object. If one could at
-  // the start, there's no collection either.
+  // the start, there's no collection either, unless watched objects have made one due.
   claim before Space.grow(full, _) { not was_intact or full.is_full_for(needed) }
 
   claim if was_intact and (old @space).has_room(needed) {
-    succeeds and @space.memory.size == old @space.memory.size and @collections == old @collections
+    succeeds
+      and @space.memory.size == old @space.memory.size
+      and (@collections == old @collections or (old self).is_collection_due())
   }
 
   // It fails only if neither collecting nor growing can make room.
@@ -205,9 +212,13 @@ pub fn Heap.allocate(edit self, layout: Layout, references: [Ref?] = [], length:
   }
 
   header = Header { layout: layout.number, length: u32(length) }
-  address = @place(header, size) else {
-    proof if was_intact { integrity.same_graph(old @space, @space, @shapes) }
-    @make_room(header, size, references)
+  address = if @is_collection_due() {
+    @collect_for(header, size, references)
+  } else {
+    @place(header, size) else {
+      proof if was_intact { integrity.same_graph(old @space, @space, @shapes) }
+      @make_room(header, size, references)
+    }
   }
 
   spec blank = self
@@ -267,11 +278,7 @@ pub fn Heap.allocate(edit self, layout: Layout, references: [Ref?] = [], length:
     }
   }
 
-  if shape.has_weak_references {
-    @weak_holders.cover(@space.block_count())
-    @weak_holders.add(address)
-  }
-
+  if shape.has_weak_references { @add_weak_holder(address) }
   Ref { address }
 }
 
@@ -486,7 +493,9 @@ fn Heap.collect_keeping(edit self, kept: [Ref?]) {
   // Just the reachable objects are marked now. Those that join the queue are kept too, but only
   // after every weak reference and watch has seen them as unreachable.
   weak.clear_all(edit @space.memory, @shapes, @weak_holders, @space.marks)
+  waiting_before = @watches.waiting_count()
   @watches.queue_unmarked(@space.marks)
+  @has_just_queued = @watches.waiting_count() > waiting_before
   live += @mark_waiting()
 
   @space.classify_all(live)
@@ -545,6 +554,11 @@ fn Heap.mark_waiting(edit self) -> Int {
   })
 }
 
+fn Heap.add_weak_holder(edit self, address: u32) {
+  @weak_holders.cover(@space.block_count())
+  @weak_holders.add(address)
+}
+
 // Makes a blank object, unless the space has no room for it.
 inline fn Heap.place(edit self, header: Header, size: Size) -> u32? {
   spec is_ready = (old self).is_intact() and (old self).is_size_of(header, size)
@@ -598,6 +612,19 @@ fn Heap.make_room(edit self, header: Header, size: Size, kept: [Ref?]) -> u32 fa
 
   proof @reachable_are_marked(kept)
   if @should_grow and @grow_for(header, size) is some(address) { return address }
+  @collect_for(header, size, kept)
+}
+
+// Says whether an allocation should collect, even if there's room for it.
+fn Heap.is_collection_due(self) -> Bool {
+  @collects_early
+    and @watches.watched_count() > 0
+    and growth.is_batch_full(@space.used_bytes() - @used_after_collection, @space.memory.size)
+}
+
+// Collects and then allocates, growing the heap if there's still no room.
+fn Heap.collect_for(edit self, header: Header, size: Size, kept: [Ref?]) -> u32 fails OutOfMemory {
+  spec is_ready = (old self).is_intact() and (old self).holds_all(kept)
 
   allocated = @space.used_bytes() - @used_after_collection + size
   @collect_keeping(kept)
@@ -629,6 +656,7 @@ fn Heap.grow_for(edit self, header: Header, size: Size) -> u32? {
 
   @grow(try growth.blocks_to_add(@space.block_count(), @space.missing_blocks(size), @max_blocks))
   @should_grow = false
+  if @has_just_queued { @collects_early = true }
   spec grown = self
   address = @place(header, size) else panic("the heap has grown by enough")
   proof if is_ready { @keeps_survivors(grown, old self) }

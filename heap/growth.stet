@@ -9,6 +9,11 @@ pub fn is_crowded(traced: Size, heap_size: Size) -> Bool { traced > heap_size / 
 // survivors, if they're scattered over blocks of other sizes than the program now wants.
 pub fn is_fragmented(allocated: Size, heap_size: Size) -> Bool { allocated < heap_size / 4 }
 
+// Says whether a heap that collects early has allocated enough to do so. A dead watched object
+// holds its room until the second collection, so two such batches leave half of the heap for the
+// rest.
+pub fn is_batch_full(allocated: Int, heap_size: Size) -> Bool { allocated >= heap_size / 4 }
+
 // Returns how many blocks to add for a request that's `missing` blocks short, or none if the limit
 // doesn't leave room for it.
 pub fn blocks_to_add(block_count: Size, missing: Size, limit: Size) -> Size? {

@@ -70,6 +70,7 @@ pub fn object_size(shape: SizedShape, length: Size) -> Count? {
   spec size = header_size + shape.declared.reference_count(length) * reference_size + bytes
   claim if result is some(found) { found == size } else { size > max_heap_size }
 
+  if length == 0 { return Count.of(shape.fixed_size) }
   Count.of(i128(length) * shape.item_size + shape.fixed_size)
 }
 

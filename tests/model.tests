@@ -49,6 +49,8 @@ type World {
   used_after_collection: Int = 0,
   should_grow: Bool = false,
   collections: Int = 0,
+  has_just_queued: Bool = false,
+  collects_early: Bool = false,
 }
 
 // Returns none or any object, even an unreachable one, which may be used until it's collected.
@@ -70,6 +72,7 @@ fn World.reached_from(self, starts: [Ref?]) -> Set<Ref> {
 
 fn World.forget_unreachable(edit self, kept: [Ref?]) {
   found = @reached_from(@root_targets + kept + @waiting)
+  @has_just_queued = @watched.any(object => not found.has(object))
   for object in reverse @watched {
     if not found.has(object) { @waiting.push(object) }
   }
@@ -128,8 +131,10 @@ fn World.follow_collection(edit self, kept: [Ref?], heap_size: Int) {
 fn World.make_room(edit self, object: Object, kept: [Ref?], heap_size: Int) -> Int? {
   slot_size = object.slot_size()
   limit = @max_blocks * block
-  if @has_room(slot_size, heap_size) { return heap_size }
-  if not (@should_grow and @has_room(slot_size, limit)) {
+  batch = @used_bytes(heap_size) - @used_after_collection
+  is_due = @collects_early and not @watched.is_empty() and 4 * batch >= heap_size
+  if not is_due and @has_room(slot_size, heap_size) { return heap_size }
+  if is_due or not (@should_grow and @has_room(slot_size, limit)) {
     allocated = @used_bytes(heap_size) - @used_after_collection + 8 + object.field_size()
     @follow_collection(kept, heap_size)
     if 4 * allocated < heap_size { @should_grow = true }
@@ -138,6 +143,7 @@ fn World.make_room(edit self, object: Object, kept: [Ref?], heap_size: Int) -> I
   }
 
   @should_grow = false
+  @collects_early = @collects_early or @has_just_queued
   var grown = min((heap_size * 3 / 2).round_up(block), limit)
   while not @has_room(slot_size, grown) { grown += block }
   grown

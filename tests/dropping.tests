@@ -1,0 +1,67 @@
+// A program that keeps dropping watched objects mustn't make the heap grow without end.
+
+import marksweep { Heap, Options, block_size }
+import random
+import ./helpers { pair_shape, string_shape, take_all }
+
+test "two million watched pairs pass through a small heap" {
+  set_time_limit(120s)
+  var heap = Heap.new(), taken = 0
+  pair = heap.declare(pair_shape)
+  list = heap.add_root(none)
+  for _ in 0..1000 {
+    heap.set_root(list, heap.allocate(pair, [heap.get_root(list)]))
+  }
+
+  for _ in 0..2_000_000 {
+    heap.watch(heap.allocate(pair))
+    taken += take_all(edit heap).size
+  }
+
+  heap.collect()
+  taken += take_all(edit heap).size
+  expect taken == 2_000_000 and heap.stats().size <= 64 * block_size
+}
+
+test "watched objects with buffers of mixed sizes do too" {
+  set_time_limit(120s)
+  var heap = Heap.new(), rng = random.new(1)
+  pair = heap.declare(pair_shape)
+  string = heap.declare(string_shape)
+  longest = each(300, 20_000)
+  for _ in 0..100_000 {
+    buffer = heap.allocate(string, length: rng.below(longest))
+    heap.watch(heap.allocate(pair, [buffer]))
+    _ = take_all(edit heap)
+  }
+
+  expect heap.stats().size <= 64 * block_size
+}
+
+test "so do those of a program that collects until nothing waits" {
+  var heap = Heap.new()
+  pair = heap.declare(pair_shape)
+  for _ in 0..100_000 {
+    heap.watch(heap.allocate(pair))
+    while take_all(edit heap).size > 0 { heap.collect() }
+  }
+
+  expect heap.stats().size == 2 * block_size
+}
+
+test "a heap collects early only once it has grown for queued objects, and while any is watched" {
+  var heap = Heap.new(Options { initial_blocks: 2 })
+  pair = heap.declare(pair_shape)
+  for _ in 0..512 { heap.watch(heap.allocate(pair)) }
+  expect heap.stats().collections == 0
+
+  // The first of these collects and grows, and together they fill a quarter of the heap.
+  for _ in 0..192 { heap.watch(heap.allocate(pair)) }
+  expect heap.stats().collections == 1 and take_all(edit heap).size == 512
+  _ = heap.allocate(pair)
+  expect heap.stats().collections == 2 and take_all(edit heap).size == 192
+
+  // Nothing is watched now, so all of the room is used.
+  for _ in 193..768 { _ = heap.allocate(pair) }
+  expect heap.stats().collections == 2 and heap.stats().size == 3 * block_size
+}
