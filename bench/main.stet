@@ -118,10 +118,29 @@ fn random_graph(count: Int, mark_stack_size: Size) {
   time_marking("mark a random graph, with a stack of {mark_stack_size}", edit heap, count)
 }
 
+// Each object is watched, has a weak reference to it cleared, and is queued and taken.
+fn watched_pairs(count: Int) {
+  var heap = Heap.new(Options { initial_blocks: count / 200 })
+  pair = heap.declare(pair_shape)
+  cells = heap.allocate(heap.declare(Shape { weak_references_per_item: 1 }), length: count)
+  _ = heap.add_root(cells)
+  start = Clock.monotonic()
+  for index in 0..count {
+    object = heap.allocate(pair)
+    heap.set(cells, index, object)
+    heap.watch(object)
+  }
+
+  heap.collect()
+  for _ in 0..count { check(heap.take_waiting() is not none) }
+  print_time("watch, queue and take pairs", start, count, heap)
+}
+
 fn main() {
   short_lived_pairs(100_000_000)
   binary_trees(500)
   mixed_strings(10_000_000)
+  watched_pairs(1_000_000)
   for mark_stack_size in [1024, 1] {
     long_list(10_000_000, mark_stack_size)
     random_graph(10_000_000, mark_stack_size)
