@@ -89,6 +89,8 @@ pub type Heap {
   // The heap has grown after such a collection. If it went on collecting only when it's full, dead
   // watched objects could fill it at any size, and it would have to grow each time.
   collects_early: Bool = false,
+  // What the last collection found to be reachable.
+  reached: ProofOnly<Bitmap> = proof_only(Bitmap.new()),
 }
   // A heap starts intact and stays so. That can't be a claim on every value of the type, because
   // `bytes` lends part of the memory, and each program that wrote there would have to prove it.
@@ -96,14 +98,19 @@ pub type Heap {
   claim every pub method except [bytes] {
     if (old self).is_intact() { @is_intact() }
   }
-  // A reachable object keeps its address and contents. The two exceptions are the program's own
-  // writes.
-  claim every pub method except [set, bytes] {
+  // An object keeps its address and contents if it's reachable, or a watched one reaches it. The
+  // exceptions are the program's own writes, and the two calls that may clear weak references,
+  // whose claims say just which.
+  claim every pub method except [set, bytes, allocate, collect] {
     every address: Int {
-      if (old self).is_intact() and (old self).is_reachable(address, []) {
+      if (old self).is_intact() and (old self).is_retained(address, []) {
         @keeps(old self, address)
       }
     }
+  }
+  // Only the program and a collection change what's watched or waiting.
+  claim every pub method except [watch, unwatch, take_waiting, allocate, collect, bytes] {
+    identical(@watches, old @watches)
   }
   // A root keeps its target until the program changes it.
   claim every pub method except [add_root, set_root, remove_root, bytes] {
@@ -167,13 +174,10 @@ pub fn Heap.allocate(edit self, layout: Layout, references: [Ref?] = [], length:
   // It sweeps only blocks of the object's own size.
   claim before Space.sweep_next(_, class) { sizes.is_class_for(needed, class) }
 
-  // It keeps what's reachable, even if it fails, and the new object is just what was asked for.
-  claim every address: Int {
-    if was_intact and (old self).is_reachable(address, references) { @keeps(old self, address) }
-  }
-
+  // It keeps what it has to, even if it fails, and the new object is just what was asked for.
+  claim if was_intact { @preserves(old self, references) }
   claim if was_intact and succeeds {
-    @has(result) and not (old self).is_reachable(result.address, references)
+    @has(result) and not (old self).is_retained(result.address, references)
   }
 
   claim if was_intact and succeeds { @space.has_right_slot(result.address, needed) }
@@ -212,73 +216,14 @@ pub fn Heap.allocate(edit self, layout: Layout, references: [Ref?] = [], length:
   }
 
   header = Header { layout: layout.number, length: u32(length) }
-  address = if @is_collection_due() {
-    @collect_for(header, size, references)
-  } else {
-    @place(header, size) else {
-      proof if was_intact { integrity.same_graph(old @space, @space, @shapes) }
-      @make_room(header, size, references)
-    }
-  }
-
+  address = @make_blank(header, size, references)
   spec blank = self
-
-  // All that was reachable has been kept so far, and the writes below are to another object.
-  prove every other: Int {
-    if was_intact and (old self).is_reachable(other, references) {
-      blank.keeps(old self, other) and other != address
-    }
-  }
-
-  prove if was_intact { @holds_all(references) and @is_intact() }
-  for index, target in references {
-    // Each write leaves the heap sound.
-    invariant @space.has_tables_of(blank.space) and if was_intact { holds_objects(@space, @shapes) }
-
-    // Only the references so far have been written.
-    invariant objects.differs_only_in(
-      blank.space.memory,
-      @space.memory,
-      address + header_size,
-      address + header_size + index * objects.reference_size,
-    )
-
-    // Each holds what it was given.
-    invariant every done in 0..index {
-      word_at(@space.memory, address + header_size + done * objects.reference_size)
-        == stored(references[done])
-    }
-
-    at = Int(address) + header_size + index * objects.reference_size
-    spec before = @space
-    proof if was_intact {
-      integrity.same_header(view(blank.space, @shapes), view(@space, @shapes), address)
-    }
-
-    objects.write_reference(edit @space.memory, at, target?.address)
-    proof if was_intact {
-      integrity.reference_written(before, @space, @shapes, address, at)
-    }
-  }
-
+  @write_references(address, references)
   proof if was_intact {
     integrity.same_header(view(blank.space, @shapes), view(@space, @shapes), address)
-    integrity.other_objects(
-      blank.space,
-      @space,
-      @shapes,
-      address,
-      address + header_size,
-      address + header_size + references.size * objects.reference_size,
-    )
-    prove every other: Int {
-      if (old self).is_reachable(other, references) { @keeps(old self, other) }
-    } by {
-      @keeps_still(blank, old self, other)
-    }
+    @preserves_still(blank, old self, references)
   }
 
-  if shape.has_weak_references { @add_weak_holder(address) }
   Ref { address }
 }
 
@@ -309,7 +254,7 @@ pub fn Heap.reference_count(self, object: Ref) -> Size {
 // kind, the fixed ones come first, and then those of its items.
 pub fn Heap.get(self, object: Ref, index: Int) -> Ref? {
   claim @has(object)
-  claim if result is some(target) { @refers_to(object, target) }
+  claim if result is some(target) and not @is_weak(object, index) { @refers_to(object, target) }
   claim if @is_intact() and result is some(target) { @has(target) }
 
   at = @fields(object).reference_at(index)
@@ -388,12 +333,20 @@ pub fn Heap.remove_root(edit self, take root: Root) {
 // watch and puts it in a queue, where it waits for `take_waiting`, with all that it reaches. This
 // does nothing if it's already watched or waiting.
 pub fn Heap.watch(edit self, object: Ref) {
+  claim @watches.has_added(old @watches, object.address)
+  claim identical(self, Heap { ..old self, watches: @watches })
+
+  proof @reachable_are_marked([])
   @check(object)
   @watches.add(object.address)
 }
 
 // Ends an object's watch, or withdraws it from the queue. Otherwise this does nothing.
 pub fn Heap.unwatch(edit self, object: Ref) {
+  claim @watches.has_removed(old @watches, object.address)
+  claim identical(self, Heap { ..old self, watches: @watches })
+
+  proof @reachable_are_marked([])
   @check(object)
   @watches.remove(object.address)
 }
@@ -402,6 +355,16 @@ pub fn Heap.unwatch(edit self, object: Ref) {
 // collection the latest watched does. It's an ordinary object again, so root it if it's needed
 // after the next `allocate`.
 pub fn Heap.take_waiting(edit self) -> Ref? {
+  claim result?.address == (old @watches).queue().first()
+  claim if result is some(object) {
+    @watches.has_removed(old @watches, object.address)
+  } else {
+    identical(@watches, old @watches)
+  }
+
+  claim identical(self, Heap { ..old self, watches: @watches })
+
+  proof @reachable_are_marked([])
   address = try @watches.take_waiting()
   Ref { address }
 }
@@ -411,13 +374,16 @@ pub fn Heap.take_waiting(edit self) -> Ref? {
 // swept later, as allocations need its slots.
 pub fn Heap.collect(edit self) {
   claim if (old self).is_intact() {
-    every object: Ref { @has(object) == (old self).is_reachable(object.address, []) }
+    every object: Ref { @has(object) == (old self).is_retained(object.address, []) }
+  }
+
+  claim if (old self).is_intact() {
+    @has_collected(old self, []) and @has_only_written_weak(old self)
   }
 
   claim @space.has_reclaimed_from(0)
   claim terminates
   claim never allocates
-  claim @space.memory == old @space.memory
 
   @collect_keeping([])
 }
@@ -467,20 +433,19 @@ fn Heap.collect_keeping(edit self, kept: [Ref?]) {
   spec is_ready = (old self).is_intact() and (old self).holds_all(kept)
 
   claim if is_ready { @is_intact() and @holds_all(kept) }
+  claim if is_ready {
+    @has_collected(old self, kept) and @has_only_written_weak(old self)
+  }
+
   claim every address: Int {
     if is_ready {
-      @space.marks.contains(address) == (old self).is_reachable(address, kept)
+      @space.marks.contains(address) == (old self).is_retained(address, kept)
     }
   }
 
-  claim every address: Int {
-    if is_ready and @space.marks.contains(address) { @keeps(old self, address) }
-  }
-
-  claim @space.has_reclaimed_from(0)
+  claim @space.has_reclaimed_from(0) and @space.has_only_emptied(old @space)
   claim terminates
   claim never allocates
-  claim @space.memory == old @space.memory
 
   proof @reachable_are_marked(kept)
   @space.unmark_all()
@@ -492,13 +457,43 @@ fn Heap.collect_keeping(edit self, kept: [Ref?]) {
 
   // Just the reachable objects are marked now. Those that join the queue are kept too, but only
   // after every weak reference and watch has seen them as unreachable.
+  @reached = proof_only(@space.marks)
+  prove every address: Int {
+    if is_ready {
+      @reached.contains(address) == (old self).is_reachable(address, kept)
+    }
+  }
+
+  proof if is_ready { integrity.objects_are_apart(old @space, @shapes) }
   weak.clear_all(edit @space.memory, @shapes, @weak_holders, @space.marks)
+  proof if is_ready {
+    integrity.holders_cleared(old @space, @shapes, @space.memory, @weak_holders, @reached)
+    integrity.graph_cleared(old @space, @shapes, @space.memory, @reached)
+  }
+
   waiting_before = @watches.waiting_count()
   @watches.queue_unmarked(@space.marks)
   @has_just_queued = @watches.waiting_count() > waiting_before
+  prove if is_ready { is_closed(view(@space, @shapes), @space.marks) }
+  prove every address: Int {
+    if is_ready and is_reached_from(view(@space, @shapes), @watches.queue(), address) {
+      (old self).is_retained(address, kept)
+    }
+  }
+
   live += @mark_waiting()
+  proof if is_ready { graph.all_stay_inside(view(old @space, @shapes), @reached) }
+  prove every address: Int {
+    if is_ready {
+      @space.marks.contains(address) == (old self).is_retained(address, kept)
+    }
+  }
 
   @space.classify_all(live)
+  proof if is_ready {
+    integrity.survivors_are_whole(old @space, @space, @shapes, @reached)
+  }
+
   @weak_holders.intersect(@space.marks)
   @collections += 1
   @used_after_collection = @space.used_bytes()
@@ -544,19 +539,142 @@ fn mark_all(
 // Marks what the waiting objects reach, and returns the size of the fields of those that it marked.
 fn Heap.mark_waiting(edit self) -> Int {
   @space.mark((memory, edit marks) => {
-    var live = 0
-    for index in 0..@watches.index_limit() {
-      object = @watches.waiting_at(index) else continue
-      live += @marker.mark(object, Objects { memory, shapes: @shapes }, edit marks)
-    }
-
-    live
+    mark_queue(edit @marker, @watches, Objects { memory, shapes: @shapes }, edit marks)
   })
 }
 
-fn Heap.add_weak_holder(edit self, address: u32) {
-  @weak_holders.cover(@space.block_count())
-  @weak_holders.add(address)
+fn mark_queue(edit marker: Marker, watches: Watches, heap: Objects, edit marks: Bitmap) -> Int {
+  spec is_ready = is_closed(heap, old marks) and every address: Int {
+    if is_reached_from(heap, watches.queue(), address) { address % sizes.granule_size == 0 }
+  }
+
+  claim if is_ready { is_closed(heap, marks) }
+  claim every address: u32 {
+    if is_ready and watches.queue().has(address) { marks.contains(address) }
+  }
+
+  claim every address: Int {
+    if is_ready {
+      marks.contains(address)
+        == ((old marks).contains(address) or is_reached_from(heap, watches.queue(), address))
+    }
+  }
+
+  var live = 0
+  for index in 0..watches.index_limit() {
+    invariant if is_ready { is_closed(heap, marks) }
+    invariant every done in 0..index {
+      if is_ready and watches.waiting_at(done) is some(address) { marks.contains(address) }
+    }
+
+    invariant every address: Int {
+      if is_ready and marks.contains(address) != (old marks).contains(address) {
+        marks.contains(address) and is_reached_from(heap, watches.queue(), address)
+      }
+    }
+
+    object = watches.waiting_at(index) else continue
+    live += marker.mark(object, heap, edit marks)
+  }
+
+  proof if is_ready { graph.all_stay_inside(heap, marks) }
+  live
+}
+
+// Gives a new object its first references.
+inline fn Heap.write_references(edit self, address: u32, references: [Ref?]) {
+  spec start = address + header_size
+  spec end = start + references.size * objects.reference_size
+  spec is_ready = (old self).is_intact()
+    and (old self).holds_all(references)
+    and old @space.marks.contains(address)
+    and end <= view(old @space, old @shapes).middle_of(address)
+
+  claim if is_ready { @is_intact() }
+  claim every other: Int {
+    if is_ready and old @space.marks.contains(other) and other != address {
+      @keeps(old self, other)
+    }
+  }
+
+  claim @space.has_tables_of(old @space)
+  claim objects.differs_only_in(old @space.memory, @space.memory, start, end)
+  claim every index, target in references {
+    word_at(@space.memory, start + index * objects.reference_size) == stored(target)
+  }
+
+  for index, target in references {
+    // Each write leaves the heap sound.
+    invariant @space.has_tables_of(old @space) and if is_ready { holds_objects(@space, @shapes) }
+
+    // Only the references so far have been written.
+    invariant objects.differs_only_in(
+      old @space.memory,
+      @space.memory,
+      start,
+      start + index * objects.reference_size,
+    )
+
+    // Each holds what it was given.
+    invariant every done in 0..index {
+      word_at(@space.memory, start + done * objects.reference_size) == stored(references[done])
+    }
+
+    at = Int(address) + header_size + index * objects.reference_size
+    spec before = @space
+    proof if is_ready {
+      integrity.same_header(view(old @space, @shapes), view(@space, @shapes), address)
+    }
+
+    objects.write_reference(edit @space.memory, at, target?.address)
+    proof if is_ready {
+      integrity.reference_written(before, @space, @shapes, address, at)
+    }
+  }
+
+  proof if is_ready {
+    integrity.same_header(view(old @space, @shapes), view(@space, @shapes), address)
+    integrity.other_objects(old @space, @space, @shapes, address, start, end)
+  }
+}
+
+// Makes a blank object, collecting or growing if it has to.
+inline fn Heap.make_blank(edit self, header: Header, size: Size, kept: [Ref?]) -> u32
+    fails OutOfMemory {
+  spec is_ready = (old self).is_request(header, size, kept)
+
+  claim before Space.grow(full, _) { not is_ready or full.is_full_for(size) }
+  claim before Space.sweep_next(_, class) { sizes.is_class_for(size, class) }
+  claim if is_ready {
+    @is_intact() and @holds_all(kept) and @preserves(old self, kept)
+  }
+
+  claim if is_ready and fails { not @can_fit(size) and @has_no_garbage(old self, kept) }
+  claim if is_ready and succeeds {
+    @is_blank(result, header) and not (old self).is_retained(result, kept)
+  }
+
+  claim if is_ready and (old @space).has_room(size) {
+    succeeds
+      and @space.memory.size == old @space.memory.size
+      and (@collections == old @collections or (old self).is_collection_due())
+  }
+
+  proof @reachable_are_marked(kept)
+  if @is_collection_due() { return @collect_for(header, size, kept) }
+  if @place(header, size) is some(address) { return address }
+
+  spec swept = self
+  proof if is_ready {
+    swept.same_retained(old self, kept)
+    prove every after: Heap {
+      if after.preserves(swept, kept) { after.preserves(old self, kept) }
+    } by {
+      after.preserves_unswept(swept, old self, kept)
+    }
+  }
+
+  @make_room(header, size, kept)
 }
 
 // Makes a blank object, unless the space has no room for it.
@@ -587,6 +705,11 @@ inline fn Heap.place(edit self, header: Header, size: Size) -> u32? {
 
   spec given = @space
   objects.write_header(edit @space.memory, address, header)
+  if @shapes[header.layout].has_weak_references {
+    @weak_holders.cover(@space.block_count())
+    @weak_holders.add(address)
+  }
+
   proof if is_ready {
     integrity.header_written(old @space, given, @space, @shapes, address, size)
   }
@@ -600,14 +723,13 @@ fn Heap.make_room(edit self, header: Header, size: Size, kept: [Ref?]) -> u32 fa
 
   claim before Space.grow(full, _) { not is_ready or full.is_full_for(size) }
   claim before Space.sweep_next(_, class) { sizes.is_class_for(size, class) }
-  claim if is_ready { @is_intact() and @holds_all(kept) }
-  claim every address: Int {
-    if is_ready and (old self).is_reachable(address, kept) { @keeps(old self, address) }
+  claim if is_ready {
+    @is_intact() and @holds_all(kept) and @preserves(old self, kept)
   }
 
   claim if is_ready and fails { not @can_fit(size) and @has_no_garbage(old self, kept) }
   claim if is_ready and succeeds {
-    @is_blank(result, header) and not (old self).is_reachable(result, kept)
+    @is_blank(result, header) and not (old self).is_retained(result, kept)
   }
 
   proof @reachable_are_marked(kept)
@@ -624,19 +746,38 @@ fn Heap.is_collection_due(self) -> Bool {
 
 // Collects and then allocates, growing the heap if there's still no room.
 fn Heap.collect_for(edit self, header: Header, size: Size, kept: [Ref?]) -> u32 fails OutOfMemory {
-  spec is_ready = (old self).is_intact() and (old self).holds_all(kept)
+  spec is_ready = (old self).is_request(header, size, kept)
 
+  claim before Space.grow(full, _) { not is_ready or full.is_full_for(size) }
+  claim before Space.sweep_next(_, class) { sizes.is_class_for(size, class) }
+  claim if is_ready {
+    @is_intact() and @holds_all(kept) and @preserves(old self, kept)
+  }
+
+  claim if is_ready and fails { not @can_fit(size) and @has_no_garbage(old self, kept) }
+  claim if is_ready and succeeds {
+    @is_blank(result, header) and not (old self).is_retained(result, kept)
+  }
+
+  claim if is_ready and (old @space).has_room(size) {
+    succeeds and @space.memory.size == old @space.memory.size
+  }
+
+  proof @reachable_are_marked(kept)
   allocated = @space.used_bytes() - @used_after_collection + size
   @collect_keeping(kept)
   if growth.is_fragmented(allocated, @space.memory.size) { @should_grow = true }
+  proof if is_ready and (old @space).has_room(size) { @space.keeps_room(old @space, size) }
 
   spec collected = self
-  if @place(header, size) is some(address) {
-    proof if is_ready { @keeps_survivors(collected, old self) }
-    return address
-  }
+  placed = @place(header, size)
+  proof if is_ready { @preserves_still(collected, old self, kept) }
+  if placed is some(address) { return address }
 
-  @grow_for(header, size) else fail OutOfMemory {}
+  spec refused = self
+  address = @grow_for(header, size) else fail OutOfMemory {}
+  proof if is_ready { @preserves_still(refused, old self, kept) }
+  address
 }
 
 // Grows the heap and allocates in the new part, or does nothing if the limit is too low for that.

@@ -3,9 +3,9 @@
 
 import ./marksweep { Heap, Ref }
 
-// Whatever a program can get from a reachable object is reachable too.
+// Whatever a program can get from a reachable object's ordinary references is reachable too.
 pub proof fn targets_are_reachable(heap: Heap, object: Ref, index: Int, kept: [Ref?]) {
-  require heap.is_reachable(object.address, kept)
+  require heap.is_reachable(object.address, kept), not heap.is_weak(object, index)
   claim if heap.get(object, index) returns some(target) { heap.is_reachable(target.address, kept) }
 
   if heap.get(object, index) returns some(target) { heap.reaches_target(object, target, kept) }
@@ -31,6 +31,7 @@ pub proof fn kept_objects_read_the_same(before: Heap, after: Heap, object: Ref) 
   claim after.bytes(object) == before.bytes(object)
 
   after.same_words(before, object)
+  after.same_bytes(before, object)
 }
 
 // Writing to an object's bytes changes nothing else, in that object or any other.

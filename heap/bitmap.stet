@@ -92,6 +92,10 @@ pub fn Bitmap.clear(edit self) {
 
 // Removes each address that isn't in `other`, which has to cover at least as many blocks.
 pub fn Bitmap.intersect(edit self, other: Bitmap) {
+  claim every address: Int {
+    @contains(address) == ((old self).contains(address) and other.contains(address))
+  }
+
   for index in 0..@words.size { @words[index] &= other.words[index] }
 }
 

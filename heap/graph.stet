@@ -36,7 +36,7 @@ pub spec fn is_closed(heap: Objects, marks: Bitmap) -> Bool {
 pub proof fn reaches_itself(heap: Objects, address: Int) { claim reaches(heap, address, address) }
 
 pub proof fn follows_reference(heap: Objects, from: Int, last: u32, at: Int, to: u32) {
-  require reaches(heap, from, last), heap.has_reference_at(last, at)
+  require reaches(heap, from, last), heap.has_ordinary_at(last, at)
   require word_at(heap.memory, at) == to + 1
   claim reaches(heap, from, to)
 
@@ -67,6 +67,17 @@ pub proof fn stays_inside(heap: Objects, marks: Bitmap, from: Int) {
     }
   } by {
     stays_inside_for(heap, marks, from, steps.count)
+  }
+}
+
+pub proof fn all_stay_inside(heap: Objects, marks: Bitmap) {
+  require is_closed(heap, marks)
+  claim every from: Int {
+    every to: Int {
+      if marks.contains(from) and reaches(heap, from, to) { marks.contains(to) }
+    }
+  } by {
+    stays_inside(heap, marks, from)
   }
 }
 

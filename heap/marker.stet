@@ -79,7 +79,7 @@ pub fn Marker.mark(edit self, root: u32, heap: Objects, edit marks: Bitmap) -> I
       invariant if is_ready { is_tracked(heap, root, marks, rest, source) }
       invariant if is_ready { is_scanned_up_to(heap, marks, source, at) }
 
-      prove heap.has_reference_at(source, at)
+      prove heap.has_ordinary_at(source, at)
       target = objects.read_reference(heap.memory, at) else continue
       proof if is_ready { graph.follows_reference(heap, root, source, at, target) }
       prove if is_ready { target % granule_size == 0 }
@@ -179,7 +179,7 @@ spec fn has_only_added(heap: Objects, root: Int, before: Bitmap, marks: Bitmap) 
 
 spec fn is_scanned_up_to(heap: Objects, marks: Bitmap, address: Int, end: Int) -> Bool {
   every at in address..end {
-    if heap.has_reference_at(address, at) and word_at(heap.memory, at) > 0 {
+    if heap.has_ordinary_at(address, at) and word_at(heap.memory, at) > 0 {
       marks.contains(word_at(heap.memory, at) - 1)
     }
   }

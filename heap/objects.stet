@@ -111,6 +111,9 @@ pub inline fn Objects.fields(self, address: u32) -> Fields {
 
 // Returns an object's fields as the marker sees them, with the weak references among the bytes.
 pub inline fn Objects.traced_fields(self, address: u32) -> Fields {
+  claim result.start == address + header_size
+  claim result.middle == @weak_start_of(address) and result.end == @end_of(address)
+
   header = read_header(@memory, address)
   shape = @shapes[header.layout]
   start = Int(address) + header_size
@@ -163,8 +166,20 @@ pub spec fn differs_only_in(before: [u8], after: [u8], from: Int, to: Int) -> Bo
     and every at in 0..after.size { from <= at < to or after[at] == before[at] }
 }
 
+pub proof fn same_words(before: [u8], after: [u8], from: Int, to: Int) {
+  require after.size == before.size
+  require every at in max(from, 0)..min(to, after.size) { after[at] == before[at] }
+  claim every at in from..to - 3 { word_at(after, at) == word_at(before, at) }
+}
+
 spec fn Objects.shape_of(self, address: Int) -> Shape {
   @shapes.get(word_at(@memory, address))?.declared else Shape {}
+}
+
+pub spec fn Objects.has_weak_shape(self, address: Int) -> Bool {
+  claim result or @weak_start_of(address) == @middle_of(address)
+
+  @shapes.get(word_at(@memory, address)) is some(shape) and shape.has_weak_references
 }
 
 // Where an object's references end, and its bytes start.
@@ -177,6 +192,18 @@ pub spec fn Objects.middle_of(self, address: Int) -> Int {
   address + header_size + count * reference_size
 }
 
+// Where an object's ordinary references end, and its weak ones start.
+pub spec fn Objects.weak_start_of(self, address: Int) -> Int {
+  opaque
+
+  claim address + header_size <= result <= @middle_of(address)
+  claim (result - address) % reference_size == 0
+
+  shape = @shape_of(address)
+  count = shape.references + shape.references_per_item * word_at(@memory, address + 4)
+  address + header_size + count * reference_size
+}
+
 pub spec fn Objects.end_of(self, address: Int) -> Int {
   opaque
 
@@ -186,12 +213,43 @@ pub spec fn Objects.end_of(self, address: Int) -> Int {
   @middle_of(address) + shape.bytes + shape.bytes_per_item * word_at(@memory, address + 4)
 }
 
-// Says whether one of an object's references is stored at this position.
+// A shape's totals put an object's fields where its declaration does.
+pub proof fn Objects.totals_agree(self, address: Int) {
+  spec length = word_at(@memory, address + 4)
+
+  claim if @shapes.get(word_at(@memory, address)) is some(shape) {
+    count = shape.fixed_references + shape.item_references * length
+    @middle_of(address) == address + header_size + count * reference_size
+      and @end_of(address) == address + shape.fixed_size + shape.item_size * length
+  }
+}
+
+// Says whether one of an object's references, of either kind, is stored at this position.
 pub spec fn Objects.has_reference_at(self, address: Int, at: Int) -> Bool {
   address + header_size <= at < @middle_of(address) and (at - address) % reference_size == 0
 }
 
+pub spec fn Objects.has_ordinary_at(self, address: Int, at: Int) -> Bool {
+  address + header_size <= at < @weak_start_of(address) and (at - address) % reference_size == 0
+}
+
+pub spec fn Objects.has_weak_at(self, address: Int, at: Int) -> Bool {
+  @weak_start_of(address) <= at < @middle_of(address) and (at - address) % reference_size == 0
+}
+
+// Says whether one object has an ordinary reference to another.
 pub spec fn Objects.refers_to(self, from: Int, to: Int) -> Bool {
+  opaque
+
+  claim if result { @mentions(from, to) }
+
+  to >= 0 and any at in from..@weak_start_of(from) {
+    @has_ordinary_at(from, at) and word_at(@memory, at) == to + 1
+  }
+}
+
+// Says whether one object has a reference of either kind to another.
+pub spec fn Objects.mentions(self, from: Int, to: Int) -> Bool {
   opaque
 
   to >= 0 and any at in from..@middle_of(from) {

@@ -14,14 +14,32 @@ pub spec fn Heap.is_intact(self) -> Bool {
     and @marker.covered_blocks() >= @space.block_count()
     // Its objects don't overlap, and no root or reference in it dangles.
     and holds_objects(@space, @shapes)
-    and every index: Int {
+    and (every index: Int {
       if @roots.target(index) is some(root) { @space.marks.contains(root) }
+    })
+    // It knows which of them have weak references.
+    and integrity.lists_holders(@space, @shapes, @weak_holders)
+    // It has every object that's watched or waiting.
+    and every address: u32 {
+      if @watches.has(address) { @space.marks.contains(address) }
     }
 }
 
-// Says whether a chain of references leads to the address, from a root or from one of `kept`.
+// Says whether a chain of ordinary references leads to the address, from a root, a waiting object
+// or one of `kept`.
 pub spec fn Heap.is_reachable(self, address: Int, kept: [Ref?]) -> Bool {
   is_reached(view(@space, @shapes), @roots, @roots.index_limit(), kept, address)
+    or is_reached_from(view(@space, @shapes), @watches.queue(), address)
+}
+
+// Says whether a collection has to keep an object: it's reachable, or a watched one reaches it.
+pub spec fn Heap.is_retained(self, address: Int, kept: [Ref?]) -> Bool {
+  @is_reachable(address, kept)
+    or is_reached_from(view(@space, @shapes), @watches.watch_list(), address)
+}
+
+spec fn is_reached_from(heap: Objects, starts: [u32], address: Int) -> Bool {
+  any start: u32 { starts.has(start) and reaches(heap, start, address) }
 }
 
 spec fn is_reached(heap: Objects, roots: Roots, limit: Int, kept: [Ref?], address: Int) -> Bool {
@@ -44,6 +62,63 @@ spec fn Heap.keeps_all(self, before: Heap) -> Bool {
     if before.space.marks.contains(address) { @keeps(before, address) }
   }
 }
+
+// There's been one collection since `before`, and it did just what it should.
+pub spec fn Heap.has_collected(self, before: Heap, kept: [Ref?]) -> Bool {
+  @collections == before.collections + 1
+    and @shapes == before.shapes
+    // It found just the reachable objects.
+    and (every address: Int {
+      @reached.contains(address) == before.is_reachable(address, kept)
+    })
+    // It queued the watched objects that weren't among those, the latest watched first.
+    and @watches.has_queued(before.watches, @reached)
+    // In the objects that it had to keep, it changed only the weak references to unreachable ones.
+    and every address: Int {
+      if before.is_retained(address, kept) { @keeps_but_weak(before, address) }
+    }
+}
+
+spec fn Heap.keeps_but_weak(self, before: Heap, address: Int) -> Bool {
+  heap = view(before.space, before.shapes)
+  @space.marks.contains(address)
+    and integrity.is_kept_but_weak(heap, @space.memory, @reached, address)
+}
+
+// No byte of the heap has changed but in weak references.
+pub spec fn Heap.has_only_written_weak(self, before: Heap) -> Bool {
+  heap = view(before.space, before.shapes)
+  weak.has_only_written_weak(heap, @space.memory, before.weak_holders, sizes.max_heap_size)
+}
+
+// The watches and the retained objects are as they were, but for what one collection has to do.
+pub spec fn Heap.preserves(self, before: Heap, kept: [Ref?]) -> Bool {
+  opaque
+
+  if @collections != before.collections { return @has_collected(before, kept) }
+  identical(@watches, before.watches) and every address: Int {
+    if before.is_retained(address, kept) { @keeps(before, address) }
+  }
+}
+
+// There's been no collection since `before`, and no change to the layouts, roots or watches.
+spec fn Heap.continues(self, before: Heap) -> Bool {
+  @collections == before.collections
+    and identical(@reached, before.reached)
+    and identical(@shapes, before.shapes)
+    and identical(@roots, before.roots)
+    and identical(@watches, before.watches)
+}
+
+// Says whether the reference at this index is a weak one.
+pub spec fn Heap.is_weak(self, object: Ref, index: Int) -> Bool {
+  at = object.address + header_size + index * objects.reference_size
+  at >= view(@space, @shapes).weak_start_of(object.address)
+}
+
+pub spec fn Heap.is_watched(self, object: Ref) -> Bool { @watches.watch_list().has(object.address) }
+
+pub spec fn Heap.is_waiting(self, object: Ref) -> Bool { @watches.queue().has(object.address) }
 
 pub spec fn Heap.refers_to(self, object: Ref, target: Ref) -> Bool {
   view(@space, @shapes).refers_to(object.address, target.address)
@@ -79,6 +154,10 @@ spec fn Heap.is_size_of(self, header: Header, size: Int) -> Bool {
   header.layout < @shapes.size and size == @size_of(Layout { number: header.layout }, header.length)
 }
 
+spec fn Heap.is_request(self, header: Header, size: Int, kept: [Ref?]) -> Bool {
+  @is_intact() and @is_size_of(header, size) and @holds_all(kept)
+}
+
 // The space has no room for an object with this header, which takes `size` bytes.
 spec fn Heap.has_refused(self, header: Header, size: Int) -> Bool {
   @is_intact() and @is_size_of(header, size) and @space.is_full_for(size)
@@ -89,10 +168,10 @@ pub spec fn Heap.can_fit(self, size: Int) -> Bool {
   @space.has_room(size) or @space.can_grow_for(size, @max_blocks)
 }
 
-// The heap holds only what was reachable, and each block that has none of that is empty.
+// The heap holds only what was retained, and each block that has none of that is empty.
 pub spec fn Heap.has_no_garbage(self, before: Heap, kept: [Ref?]) -> Bool {
   @space.has_reclaimed_from(0) and every address: Int {
-    if @space.marks.contains(address) { before.is_reachable(address, kept) }
+    if @space.marks.contains(address) { before.is_retained(address, kept) }
   }
 }
 
@@ -115,20 +194,12 @@ proof fn Heap.reachable_are_marked(self, kept: [Ref?]) {
   spec heap = view(@space, @shapes)
 
   claim every address: Int {
-    if @is_intact() and @holds_all(kept) and @is_reachable(address, kept) {
+    if @is_intact() and @holds_all(kept) and @is_retained(address, kept) {
       @space.marks.contains(address) and @keeps(self, address)
     }
   }
 
-  if @is_intact() {
-    prove every from: Int {
-      every to: Int {
-        if @space.marks.contains(from) and reaches(heap, from, to) { @space.marks.contains(to) }
-      }
-    } by {
-      graph.stays_inside(heap, @space.marks, from)
-    }
-  }
+  if @is_intact() { graph.all_stay_inside(heap, @space.marks) }
 }
 
 // An object that one change keeps, and then another, is kept.
@@ -157,6 +228,83 @@ proof fn Heap.keeps_survivors(self, between: Heap, before: Heap) {
   }
 }
 
+// After a change that preserves the heap, one that keeps the retained objects does too.
+proof fn Heap.preserves_still(self, between: Heap, before: Heap, kept: [Ref?]) {
+  spec heap = view(before.space, before.shapes)
+
+  require before.is_intact(), before.holds_all(kept), between.preserves(before, kept)
+  require @continues(between)
+  require every address: Int {
+    if before.is_retained(address, kept) and between.space.marks.contains(address) {
+      @keeps(between, address)
+    }
+  }
+
+  claim @preserves(before, kept)
+
+  before.reachable_are_marked(kept)
+  if @collections == before.collections {
+    prove every address: Int {
+      if before.is_retained(address, kept) { @keeps(before, address) }
+    } by {
+      @keeps_still(between, before, address)
+    }
+  } else {
+    prove every address: Int {
+      if before.is_retained(address, kept) { @keeps_but_weak(before, address) }
+    } by {
+      integrity.cleared_then_kept(heap, between.space.memory, @space.memory, @reached, address)
+    }
+  }
+}
+
+// The heap has the same objects as before, though it may have swept.
+spec fn Heap.has_only_swept(self, before: Heap) -> Bool {
+  @is_intact()
+    and @continues(before)
+    and @keeps_all(before)
+    and identical(@space.marks, before.space.marks)
+}
+
+proof fn Heap.same_retained(self, before: Heap, kept: [Ref?]) {
+  require before.is_intact(), before.holds_all(kept), @has_only_swept(before)
+  claim every address: Int {
+    @is_reachable(address, kept) == before.is_reachable(address, kept)
+  }
+
+  claim every address: Int {
+    @is_retained(address, kept) == before.is_retained(address, kept)
+  }
+
+  integrity.same_graph(before.space, @space, @shapes)
+}
+
+// A sweep makes no difference to what a later change has to preserve.
+proof fn Heap.preserves_unswept(self, swept: Heap, before: Heap, kept: [Ref?]) {
+  spec heap = view(before.space, before.shapes)
+
+  require before.is_intact(), before.holds_all(kept), swept.has_only_swept(before)
+  require @preserves(swept, kept)
+
+  claim @preserves(before, kept)
+
+  swept.same_retained(before, kept)
+  before.reachable_are_marked(kept)
+  if @collections == before.collections {
+    prove every address: Int {
+      if before.is_retained(address, kept) { @keeps(before, address) }
+    } by {
+      @keeps_still(swept, before, address)
+    }
+  } else {
+    prove every address: Int {
+      if before.is_retained(address, kept) { @keeps_but_weak(before, address) }
+    } by {
+      integrity.kept_then_cleared(heap, swept.space.memory, @space.memory, @reached, address)
+    }
+  }
+}
+
 pub proof fn Heap.reaches_target(self, object: Ref, target: Ref, kept: [Ref?]) {
   spec heap = view(@space, @shapes)
 
@@ -169,6 +317,28 @@ pub proof fn Heap.reaches_target(self, object: Ref, target: Ref, kept: [Ref?]) {
   } by {
     graph.reaches_target(heap, from, object.address, target.address)
   }
+}
+
+pub proof fn Heap.same_bytes(self, before: Heap, object: Ref) {
+  spec earlier = view(before.space, before.shapes)
+  spec now = view(@space, @shapes)
+  spec from = earlier.middle_of(object.address)
+  spec to = earlier.end_of(object.address)
+
+  require before.is_intact(), before.has(object), @has(object), before.shapes.is_prefix_of(@shapes)
+  require integrity.has_same_bytes(
+    earlier.memory,
+    now.memory,
+    object.address,
+    object.address + header_size,
+  )
+  require integrity.has_same_bytes(before.space.memory, @space.memory, from, to)
+
+  claim @bytes(object) == before.bytes(object)
+
+  integrity.same_header(earlier, now, object.address)
+  earlier.totals_agree(object.address)
+  now.totals_agree(object.address)
 }
 
 // An object's header and references are what they were.

@@ -324,7 +324,7 @@ pub fn Space.classify_all(edit self, live: Int) {
   spec is_placed =
     old @memory.size == old @blocks.size * block_size and marks_are_placed(old @marks, old @blocks)
   claim if is_placed and old @search_starts.size == old @blocks.size { @loses_no_room() }
-  claim @has_reclaimed_from(0)
+  claim @has_reclaimed_from(0) and @has_only_emptied(old self)
   claim if is_placed { @is_sound() and @spares(old self) }
   claim identical(@marks, old @marks) and @memory == old @memory
   claim if (old self).adds_up() { @adds_up() }
@@ -340,7 +340,7 @@ pub fn Space.classify_all(edit self, live: Int) {
   // In reverse, so that each list starts at its lowest block.
   for block in reverse 0..@blocks.size {
     invariant total(@usage) == (@blocks.size - block) * block_size
-    invariant @is_listed_from(block)
+    invariant @is_listed_from(block) and @has_only_emptied(old self)
     invariant @empty_blocks == empty_count(@blocks[block..]) and @has_reclaimed_from(block)
     invariant every pool in @pools { pool.is_idle() }
     invariant if is_placed {
@@ -371,7 +371,7 @@ pub fn Space.classify_all(edit self, live: Int) {
 // Finds from its marks whether a block is empty, full or waiting to be swept.
 fn Space.classify(edit self, block: Size) {
   proved require block < @blocks.size and @is_listed_from(block + 1)
-  claim @is_listed_from(block)
+  claim @is_listed_from(block) and @has_only_emptied(old self)
   claim @blocks.size == old @blocks.size and @blocks[block + 1..] == (old @blocks)[block + 1..]
   claim @empty_blocks == old @empty_blocks + Int(@blocks[block].contents is :empty)
   claim if (old self).has_reclaimed_from(block + 1) { @has_reclaimed_from(block) }

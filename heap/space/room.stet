@@ -90,6 +90,23 @@ pub spec fn Space.has_reclaimed_from(self, first: Int) -> Bool {
   }
 }
 
+// Each block has the contents that it had, or is empty.
+pub spec fn Space.has_only_emptied(self, before: Space) -> Bool {
+  @blocks.size == before.blocks.size and every index, block in @blocks {
+    block.contents is :empty or block.contents == before.blocks[index].contents
+  }
+}
+
+// Whatever fitted before a collection fits after it.
+pub proof fn Space.keeps_room(self, before: Space, size: Int) {
+  require @has_only_emptied(before), before.has_room(size)
+  require every address: Int {
+    if @marks.contains(address) { before.marks.contains(address) }
+  }
+
+  claim @has_room(size)
+}
+
 // No slot of this size is unused, and every block has a marked object.
 spec fn Space.is_packed(self, class: SizeClass) -> Bool {
   @has_reclaimed_from(0) and not @has_room_in(class)
