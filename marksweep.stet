@@ -128,6 +128,7 @@ pub type Heap {
 pub fn Heap.new(options: Options = Options {}) -> Heap {
   claim result.is_intact() and result.max_blocks == options.max_blocks
   claim result.stats().size == options.initial_blocks * block_size
+  claim result.stats().watched == 0 and result.stats().waiting == 0
 
   marker = Marker.new(options.mark_stack_size)
   var heap = Heap { space: Space.new(), marker, max_blocks: options.max_blocks }
@@ -191,6 +192,13 @@ pub fn Heap.allocate(edit self, layout: Layout, references: [Ref?] = [], length:
   claim if was_intact and succeeds {
     every index in 0..@reference_count(result) {
       @get(result, index) == if index < references.size { references[index] } else { none }
+    }
+  }
+
+  claim if was_intact and succeeds {
+    @shapes.get(layout.number)?.declared is some(declared) and every index: Int {
+      @is_weak(result, index)
+        == (index >= declared.references + declared.references_per_item * length)
     }
   }
 
@@ -355,6 +363,11 @@ pub fn Heap.unwatch(edit self, object: Ref) {
 // collection the latest watched does. It's an ordinary object again, so root it if it's needed
 // after the next `allocate`.
 pub fn Heap.take_waiting(edit self) -> Ref? {
+  // It never hands out a freed object, or one that it could hand out again.
+  claim if (old self).is_intact() and result is some(object) {
+    @has(object) and not @is_waiting(object) and not @is_watched(object)
+  }
+
   claim result?.address == (old @watches).queue().first()
   claim if result is some(object) {
     @watches.has_removed(old @watches, object.address)
@@ -411,6 +424,7 @@ pub fn Heap.stats(self) -> Stats {
   claim if @is_intact() { result.size <= @max_blocks * block_size }
   claim if @is_intact() { result.empty_blocks == @space.count_empty() }
   claim result.unswept_blocks == @space.count_unswept()
+  claim result.watched == @watches.watch_list().size and result.waiting == @watches.queue().size
   claim if @is_intact() {
     result.size
       == result.bytes.live + result.bytes.free + result.bytes.overhead + result.bytes.unswept
@@ -739,6 +753,9 @@ fn Heap.make_room(edit self, header: Header, size: Size, kept: [Ref?]) -> u32 fa
 
 // Says whether an allocation should collect, even if there's room for it.
 fn Heap.is_collection_due(self) -> Bool {
+  // A program that watches nothing never has to.
+  claim if result { @watches.watch_list().size > 0 }
+
   @collects_early
     and @watches.watched_count() > 0
     and growth.is_batch_full(@space.used_bytes() - @used_after_collection, @space.memory.size)

@@ -79,7 +79,7 @@ pub spec fn Heap.has_collected(self, before: Heap, kept: [Ref?]) -> Bool {
     }
 }
 
-spec fn Heap.keeps_but_weak(self, before: Heap, address: Int) -> Bool {
+pub spec fn Heap.keeps_but_weak(self, before: Heap, address: Int) -> Bool {
   heap = view(before.space, before.shapes)
   @space.marks.contains(address)
     and integrity.is_kept_but_weak(heap, @space.memory, @reached, address)
@@ -308,15 +308,31 @@ proof fn Heap.preserves_unswept(self, swept: Heap, before: Heap, kept: [Ref?]) {
 pub proof fn Heap.reaches_target(self, object: Ref, target: Ref, kept: [Ref?]) {
   spec heap = view(@space, @shapes)
 
-  require @is_reachable(object.address, kept), @refers_to(object, target)
+  require @refers_to(object, target)
 
-  claim @is_reachable(target.address, kept)
+  claim if @is_reachable(object.address, kept) { @is_reachable(target.address, kept) }
+  claim if @is_retained(object.address, kept) { @is_retained(target.address, kept) }
 
   prove every from: Int {
     if reaches(heap, from, object.address) { reaches(heap, from, target.address) }
   } by {
     graph.reaches_target(heap, from, object.address, target.address)
   }
+}
+
+pub proof fn Heap.same_ordinary_words(self, before: Heap, object: Ref) {
+  spec earlier = view(before.space, before.shapes)
+  spec now = view(@space, @shapes)
+
+  require before.is_intact(), before.has(object), before.shapes.is_prefix_of(@shapes)
+  require @keeps_but_weak(before, object.address)
+
+  claim now.middle_of(object.address) == earlier.middle_of(object.address)
+  claim every at in object.address..earlier.weak_start_of(object.address) - 3 {
+    word_at(now.memory, at) == word_at(earlier.memory, at)
+  }
+
+  integrity.same_header(earlier, now, object.address)
 }
 
 pub proof fn Heap.same_bytes(self, before: Heap, object: Ref) {
