@@ -31,16 +31,36 @@ That prints `ann: 11 bytes are live`. demo/main.stet is a tiny stack machine to 
 | Call | What it does |
 |-|-|
 | `Heap.new(options)` | Makes a heap. The options are `initial_blocks` (1), `max_blocks` (4 GiB, the most that 32-bit addresses reach) and `mark_stack_size` (1024). |
-| `declare(shape)` | Returns a new `Layout`. A `Shape` has `references` and `bytes`, and for a vector or a string, `references_per_item` and `bytes_per_item`. |
+| `declare(shape)` | Returns a new `Layout`. A `Shape` has `references` and `bytes`, and for a vector or a string, `references_per_item` and `bytes_per_item`. It may also have `weak_references` and `weak_references_per_item`. |
 | `allocate(layout, references, length)` | Makes an object that's blank apart from the given references. It collects or grows the heap if it has to, and fails with `OutOfMemory` if neither makes room. |
 | `get(object, index)`, `set(object, index, target)` | Reads or writes a reference, which may be none. |
 | `bytes(object)` | Returns the object's bytes, to read or change in place. To copy from one object to another, write `heap.bytes(a).copy_from(copy heap.bytes(b))`. |
 | `layout(object)`, `length(object)`, `reference_count(object)`, `has(object)` | Describes an object, or says whether one is at that address. |
 | `add_root(target)`, `get_root(root)`, `set_root(root, target)`, `remove_root(root)` | Registers a reference that your program holds. |
+| `watch(object)`, `unwatch(object)`, `take_waiting()` | Asks to get an object back when it dies, cancels that, or takes the next one that has died. |
 | `collect()`, `sweep_all()` | Marks now, or finishes sweeping now. You never have to call either. |
-| `stats()` | Reports the heap's size, its live, free, overhead and unswept bytes, its empty blocks, and `should_grow`. |
+| `stats()` | Reports the heap's size, its live, free, overhead and unswept bytes, its empty blocks, `should_grow`, and how many objects are `watched` and `waiting`. |
 
-An object takes 8 bytes for its header and 4 for each reference, and is rounded up to one of 26 slot sizes, or above 2048 bytes to whole blocks. The side tables add about 4% to the heap's size, and grow only when it does.
+An object takes 8 bytes for its header and 4 for each reference, and is rounded up to one of 26 slot sizes, or above 2048 bytes to whole blocks. The side tables add about 4% to the heap's size, and grow only when it does. Once an object has weak references, they add up to 1/64 more. Watched and waiting objects are in a hash table of their own, which only `watch` grows.
+
+## Weak references
+A weak reference keeps nothing alive. It takes 4 bytes, and you read, write, count and give it to `allocate` like any other. An object's weak references are numbered after all its ordinary ones, the fixed ones first. Each gives its object until a collection finds that unreachable, and from then on it's none.
+
+*Reachable* means that a chain of ordinary references leads to an object from a root, a waiting object, or any reference that you pass to the `allocate` under way, even one for a weak place.
+
+## Watched objects
+```
+heap.watch(file)
+…
+while heap.take_waiting() is some(dead) { close(heap, dead) }
+```
+
+A collection that finds a watched object unreachable ends the watch, and puts the object in a queue. It waits there whole, with all that it reaches, and all of that counts as live. That collection still clears the weak references to whatever of it was unreachable.
+- Objects of an earlier collection are taken first. Within one collection the latest watched comes first, so watch a file before its writer.
+- A taken object is an ordinary one again. Root it if you need it after the next `allocate`.
+- Watching an object that's watched or waiting changes nothing. `unwatch` also withdraws an object from the queue.
+- Take promptly, since `allocate` can fail while waiting objects hold the room. If it does, take them and ask again.
+- Once the heap has grown after queuing objects, it collects each time a quarter of it has been allocated, as long as any object is watched. Otherwise dead watched objects could fill it again and again, and it would never stop growing.
 
 ## Limits
 - Only `allocate` grows the heap, up to `max_blocks`, and `should_grow` reports that it will. You can't grow it by hand.
@@ -53,10 +73,12 @@ An object takes 8 bytes for its header and 4 for each reference, and is rounded 
 
 ## What's proved
 These hold for any shapes, any order of calls and any size of mark stack, including 0.
-- **A reachable object keeps its address and contents,** through collections, sweeps, growth and other allocations, even one that fails. Reachable means that a chain of references leads to it from a root, or from the references that you pass to `allocate`. Only `set` and a write through `bytes` change an object, and they change just the reference or the bytes that you name. Only you change a root, and two roots never share an entry of the table.
-- **A collection ends, and keeps exactly the reachable objects,** cycles or not. Each block that has no survivor then counts as empty. A collection writes nothing in the heap's bytes, and neither it nor `sweep_all` allocates memory. The backlog that takes the stack's overflow has room for every address in the heap.
-- **A new object is blank** apart from the references that you gave, has the layout, length and size that you asked for, and overlaps no other. Its slot size is the smallest that holds it. No root or stored reference ever dangles.
-- **The heap grows only when no block, swept or not, could take the request,** and never past `max_blocks`. Only `allocate` grows it. If a block has room when you call, `allocate` doesn't fail, collect or grow. Room is an unused slot of the object's slot size, or enough empty blocks in a row.
+- **A reachable object keeps its address and contents,** through collections, sweeps, growth and other allocations, even one that fails. So does all that a watched object reaches. Apart from the weak references that a collection clears, only `set` and a write through `bytes` change an object, and they change just the reference or the bytes that you name. Only you change a root, and two roots never share an entry of the table.
+- **A collection ends, and keeps exactly the reachable objects and what the watched ones reach,** cycles or not. Each block that has no survivor then counts as empty. A collection changes none of the heap's bytes but weak references, and neither it nor `sweep_all` allocates memory. The backlog that takes the stack's overflow has room for every address in the heap.
+- **A weak reference gives the very object that you stored, or none.** A collection clears it just if that object is unreachable, even a collection in an allocation that fails.
+- **A watched or waiting object is never freed,** until you take or unwatch it. A collection queues a watched object just if it's unreachable, and ends its watch. Objects are taken once each, in the order above, and `stats` counts them exactly. Watching, unwatching and taking change nothing else in the heap.
+- **A new object is blank** apart from the references that you gave, has the layout, length and size that you asked for, and overlaps no other. Its slot size is the smallest that holds it. No root or stored reference, weak or not, ever dangles.
+- **The heap grows only when no block, swept or not, could take the request,** and never past `max_blocks`. Only `allocate` grows it. If a block has room when you call, `allocate` doesn't fail or grow, and nor does it collect unless an object is watched. Room is an unused slot of the object's slot size, or enough empty blocks in a row.
 - **`OutOfMemory` comes only when there's no room, even after collecting and with the heap grown to `max_blocks`.** An object of over 4 GiB is refused without a collection.
 - **Only `allocate` and `sweep_all` sweep,** and both end. An allocation sweeps only blocks of its own slot size.
 - **After `sweep_all`, live, free and overhead bytes add up to the heap's size.** At any other time they do with the unswept bytes, which are the unused slots of the blocks that are waiting.
@@ -69,11 +91,12 @@ The proofs stop at calls that return or fail, and don't show that a correct call
 
 ## What's only tested
 - How the bytes that aren't unswept divide into live, free and overhead, and the count that `stats` gives of stack overflows.
-- When the heap collects and when it grows instead, by how much, and `should_grow`.
+- When the heap collects and when it grows instead, by how much, and `should_grow`. That includes that dropping watched objects doesn't make it grow without end.
 - An allocation sweeps at most one block, and an unreachable object lasts until the next collection.
 - A correct call doesn't panic, and marking scans each object once.
+- Collecting, watching, unwatching and taking stay quick with a million objects watched.
 
-tests/model.tests runs random programs beside a plain model, with mark stacks of 0 to 4 entries, and checks the proved rules too. test/largest.sh fills a heap of 4 GiB. test/importer.sh builds the example above in a new project. slow/importer_with_claims.sh, which the gate doesn't run, proves a program that has a claim of its own and writes bytes in many ways.
+tests/model.tests runs random programs beside a plain model, with mark stacks of 0 to 4 entries, and checks the proved rules too. test/largest.sh fills a heap of 4 GiB, and test/largest_watched.sh does so with weak references, and watches a million objects. test/importer.sh builds the example above in a new project. slow/importer_with_claims.sh, which the gate doesn't run, proves a program that has a claim of its own and writes bytes in many ways.
 
 ## What's checked at run time
 Each `Ref`, `Root`, index and length that you pass is checked, and one that this heap doesn't have panics. tests/misuse.tests tries those. Another heap's handle passes if it matches one of this heap's own.
@@ -85,5 +108,6 @@ These are rough times from one core of the development machine, by `stet build b
 |-|-|
 | Allocating short-lived pairs, with their collections | 9 ns |
 | Building, walking and collecting binary trees | 30 ns |
+| Allocating, watching, queuing and taking a million pairs | 400 ns |
 | Marking a list of ten million objects | 8 ns, or 14 ns with a stack of one entry |
 | Marking a random graph of ten million objects | 30 ns, or 35 ns with a stack of one entry |
