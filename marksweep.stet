@@ -478,6 +478,7 @@ fn Heap.collect_keeping(edit self, kept: [Ref?]) {
     }
   }
 
+  // Objects don't overlap, so clearing one can't harm another.
   proof if is_ready { integrity.objects_are_apart(old @space, @shapes) }
   weak.clear_all(edit @space.memory, @shapes, @weak_holders, @space.marks)
   proof if is_ready {
@@ -647,7 +648,6 @@ inline fn Heap.write_references(edit self, address: u32, references: [Ref?]) {
   }
 
   proof if is_ready {
-    integrity.same_header(view(old @space, @shapes), view(@space, @shapes), address)
     integrity.other_objects(old @space, @space, @shapes, address, start, end)
   }
 }

@@ -155,8 +155,6 @@ pub proof fn same_graph(before: Space, after: Space, shapes: [SizedShape]) {
   // The objects are also kept from `after` back to `before`.
   prove every address: Int {
     if after.marks.contains(address) { is_kept(after, before, shapes, address) }
-  } by {
-    same_header(view(before, shapes), view(after, shapes), address)
   }
 
   kept_graph(before, after, shapes)
@@ -166,12 +164,6 @@ pub proof fn same_graph(before: Space, after: Space, shapes: [SizedShape]) {
 pub proof fn more_shapes(space: Space, before: [SizedShape], after: [SizedShape]) {
   require holds_objects(space, before), before.is_prefix_of(after), after.size <= Size.max_items()
   claim holds_objects(space, after)
-
-  prove every address: Int {
-    if space.marks.contains(address) {
-      is_whole(space, after, address) and is_anchored(view(space, after), space.marks, address)
-    }
-  }
 }
 
 // Nothing has changed but the bytes in from..to.
@@ -301,12 +293,6 @@ pub proof fn objects_are_apart(space: Space, shapes: [SizedShape]) {
   require holds_objects(space, shapes)
 
   claim weak.are_apart(heap, space.marks)
-
-  prove every address: Int {
-    if space.marks.contains(address) {
-      heap.end_of(address) > address and space.owner(address) == address
-    }
-  }
 }
 
 // Clearing the holders' weak references clears them all, and harms no object.
@@ -349,7 +335,6 @@ pub proof fn object_cleared(before: Objects, memory: [u8], reached: Bitmap, addr
     }
   }
 
-  same_header(before, after, address)
   prove every at in address..before.weak_start_of(address) - 3 {
     word_at(memory, at) == word_at(before.memory, at)
   }
@@ -435,7 +420,6 @@ pub proof fn kept_then_cleared(
 
   claim is_kept_but_weak(before, after, reached, address)
 
-  same_header(before, kept, address)
   prove every at in address..before.middle_of(address) - 3 {
     word_at(between, at) == word_at(before.memory, at)
   }
@@ -457,7 +441,4 @@ pub proof fn cleared_then_kept(
   claim is_kept_but_weak(before, after, reached, address)
 
   same_header(before, cleared, address)
-  prove every at in address..before.middle_of(address) - 3 {
-    word_at(after, at) == word_at(between, at)
-  }
 }

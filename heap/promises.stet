@@ -354,7 +354,6 @@ pub proof fn Heap.same_bytes(self, before: Heap, object: Ref) {
 
   integrity.same_header(earlier, now, object.address)
   earlier.totals_agree(object.address)
-  now.totals_agree(object.address)
 }
 
 // An object's header and references are what they were.

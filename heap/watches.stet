@@ -267,10 +267,6 @@ proof fn Chain.stays_linked(self, before: Links, after: Links) {
   require @is_linked(before)
   require every address in @order { after.get(address) == before.get(address) }
   claim @is_linked(after)
-
-  prove every i in 0..@order.size {
-    is_link_at(@order, before, i) and is_link_at(@order, after, i)
-  }
 }
 
 // All that has changed is the neighbors of these objects.

@@ -17,13 +17,13 @@ pub fn clear_all(edit memory: [u8], shapes: [SizedShape], holders: Bitmap, marks
 
   spec var end = 0
   for word in 0..holders.word_count() {
+    // Holders are visited from the lowest up, and those below `end` are done.
     invariant is_next(holders, end, word - 1, 0)
     invariant if is_ready { is_cleared_below(heap, memory, holders, marks, end) }
 
     var bits = holders.word(word)
     while bits != 0 {
       invariant is_next(holders, end, word, bits)
-      invariant if is_ready { is_cleared_below(heap, memory, holders, marks, end) }
 
       holder = lowest_address(word, bits)
       spec before = memory
@@ -55,12 +55,9 @@ fn clear(edit memory: [u8], from: Int, to: Int, marks: Bitmap) {
     invariant is_cleared(old memory, memory, marks, from, from + index * reference_size)
 
     at = from + index * reference_size
-    prove word_at(memory, at) == word_at(old memory, at)
     target = objects.read_reference(memory, at) else continue
     if marks.has(target) { continue }
-    spec before = memory
     objects.write_reference(edit memory, at, none)
-    proof objects.same_words(before, memory, from, at)
   }
 }
 
@@ -139,10 +136,6 @@ proof fn header_is_untouched(
 
   claim now.weak_start_of(holder) == heap.weak_start_of(holder)
   claim now.middle_of(holder) == heap.middle_of(holder)
-
-  prove every at in holder..min(holder + objects.header_size, memory.size) {
-    memory[at] == heap.memory[at]
-  }
 
   objects.same_words(heap.memory, memory, holder, holder + objects.header_size)
 }
