@@ -85,7 +85,7 @@ These hold for any shapes, any order of calls and any size of mark stack, includ
 
 The claims are on `Heap` and its methods in marksweep.stet, in terms that heap/promises.stet defines. proved.stet ties those terms to what `get`, `bytes` and the other calls return. Most suppose `is_intact()`, which is proved of a new heap, and to be kept by every call and by any write through `bytes`.
 
-Your program has nothing to prove about how it uses the heap. If it has claims of its own, its first `stet prove` also repeats the heap's proofs, which takes about a minute.
+Your program has nothing to prove about how it uses the heap. If it has claims of its own, its first `stet prove` also repeats the heap's proofs, which takes about two minutes.
 
 The proofs stop at calls that return or fail, and don't show that a correct call never panics. Nor can they tell that a `Ref`, `Layout` or `Root` is from another heap, or that a collected `Ref`'s address has been reused. The heap stays sound then, but the call acts on another object or root.
 
