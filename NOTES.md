@@ -1,7 +1,7 @@
 # Notes
 
 ## Open questions about the spec
-- **May a program that watches collect while there's still room?** The ticket allows adjusting when the heap grows. That alone can't stop endless growth: once dead watched objects fill a heap of any size, a collection frees nothing, and strings of mixed sizes keep bringing that about. So here such a heap collects early, by the rule below. The alternative is to fail with `OutOfMemory` below the limit, and have the program take what's waiting and ask again.
+None.
 
 ## Rules that must always hold
 1. An object that my program can still reach keeps its address and contents, even when the marking stack overflows, and marking always finishes. All that a collection changes in any object is to clear weak references.
