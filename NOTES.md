@@ -15,6 +15,8 @@ None.
 9. A weak reference gives the very object that I stored, or none, and a collection never clears it while that object is reachable. The first collection that finds the object unreachable does clear it.
 10. Unless I unwatch it, a watched object is never freed before I've taken it, whole. It's queued once for each watch, by the first collection that finds it unreachable and no earlier.
 11. Watching, unwatching and taking never collect, sweep or grow the heap.
+12. Changing an object's layout keeps its address, length, bytes and references, and changes no other object, no watch and no statistic. It never collects, sweeps or grows the heap.
+13. A program that never changes a layout gets the same answers, as quickly, as if it couldn't.
 
 "Reachable" means by ordinary references alone, from a root, a waiting object or any reference given to the allocation under way.
 
@@ -24,5 +26,6 @@ None.
 - Once the heap has grown when its last collection had queued an object, it collects early, for good. Then, if any object is watched and a quarter of the heap has been allocated since the last collection, counting overhead, an allocation collects first, room or not, and grows only if there's then no room. That's what keeps a program that drops watched objects, and takes them promptly, from growing the heap without end.
 - The heap grows by half, or by what the request needs if that's more, but not past its limit. It doesn't grow for a request that then wouldn't fit, and it never shrinks.
 - An object counts as live, and may be used, until a collection frees it. That includes a waiting object, and all that it reaches.
+- Weak and ordinary references count alike in deciding whether a layout fits an object, so changing its layout can turn one kind into the other. A collection goes by the layout that the object has then.
 - A large object needs its blocks in a row, so it can be refused while that many empty blocks are scattered.
 - These are a caller's mistakes, and panic: an index outside an object's references, more initial references than it has, a length for a layout without items, and `initial_blocks` above `max_blocks`.
