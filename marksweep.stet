@@ -101,7 +101,7 @@ pub type Heap {
   // An object keeps its address and contents if it's reachable, or a watched one reaches it. The
   // exceptions are the program's own writes, and the two calls that may clear weak references,
   // whose claims say just which.
-  claim every pub method except [set, bytes, allocate, collect] {
+  claim every pub method except [set, set_layout, bytes, allocate, collect] {
     every address: Int {
       if (old self).is_intact() and (old self).is_retained(address, []) {
         @keeps(old self, address)
@@ -243,6 +243,23 @@ pub fn Heap.layout(self, object: Ref) -> Layout {
   claim @has(object)
 
   Layout { number: @header(object).layout }
+}
+
+// Gives an object another layout, in place. At the object's length, the layout has to give it as
+// many references and bytes as it has now, and one without items only fits a length of 0. The new
+// layout decides which of the references are weak.
+pub fn Heap.set_layout(edit self, object: Ref, layout: Layout) {
+  length = @header(object).length
+  shape = @shapes[layout.number]
+  if not shape.fits(@fields(object), length) { panic("this layout doesn't fit the object") }
+
+  objects.write_header(edit @space.memory, object.address, Header { layout: layout.number, length })
+  if shape.has_weak_references {
+    @weak_holders.cover(@space.block_count())
+    @weak_holders.add(object.address)
+  } else if @weak_holders.has(object.address) {
+    @weak_holders.remove(object.address)
+  }
 }
 
 // Returns the number of items that the object was allocated with.

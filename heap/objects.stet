@@ -132,6 +132,17 @@ pub fn Fields.reference_at(self, index: Int) -> Int {
   @start + index * reference_size
 }
 
+// Says whether this shape, with `length` items, has as many references and bytes as `fields`. It
+// doesn't matter which of the references are weak.
+pub fn SizedShape.fits(self, fields: Fields, length: Size) -> Bool {
+  if length > 0 and not @declared.has_items() { return false }
+
+  // This comes first, since counting the references of a larger object could overflow.
+  size = object_size(self, length) else return false
+  size == header_size + fields.size()
+    and @fixed_references + @item_references * length == fields.reference_count()
+}
+
 pub fn read_reference(memory: [u8], at: Int) -> u32? {
   claim if result is some(target) {
     word_at(memory, at) == target + 1

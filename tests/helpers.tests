@@ -3,6 +3,8 @@ import marksweep { Heap, Layout, Ref, Shape }
 pub const pair_shape = Shape { references: 2 }
 pub const string_shape = Shape { bytes_per_item: 1 }
 pub const box_shape = Shape { weak_references: 1 }
+pub const record_shape = Shape { references: 2, references_per_item: 1 }
+pub const table_shape = Shape { references_per_item: 2 }
 
 pub fn make_string(edit heap: Heap, string: Layout, text: Str) -> Ref {
   object = heap.allocate(string, length: text.size)

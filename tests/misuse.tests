@@ -4,6 +4,7 @@ import marksweep { Heap, Shape }
 import runtime
 import sim
 import tasks
+import ./helpers { pair_shape, record_shape, string_shape, table_shape }
 
 const dangling = "this Ref's object has been collected, or is in another heap"
 const foreign = "this Root is from another heap"
@@ -21,6 +22,7 @@ table Mistake        | message: Str {
   dangling_read      | dangling
   dangling_set       | dangling
   dangling_layout    | dangling
+  dangling_changed   | dangling
   dangling_length    | dangling
   dangling_count     | dangling
   dangling_watched   | dangling
@@ -57,6 +59,7 @@ fn make(mistake: Mistake) {
     :dangling_read => _ = heap.get(collected, 0)
     :dangling_set => heap.set(collected, 0, object)
     :dangling_layout => _ = heap.layout(collected)
+    :dangling_changed => heap.set_layout(collected, pair)
     :dangling_length => _ = heap.length(collected)
     :dangling_count => _ = heap.reference_count(collected)
     :dangling_watched => heap.watch(collected)
@@ -72,4 +75,28 @@ test "each mistake panics, and says what it was" {
   sim.allow_panics(1)
   expect tasks.isolated(() => make(mistake)) fails tasks.StopReport { .. }
   expect runtime.last_stop() is some(stop) and stop.message == mistake.message
+}
+
+test "a layout that doesn't fit the object panics, and says so" {
+  (from, length, to) = each(
+    (record_shape, 3, table_shape),
+    (pair_shape, 0, Shape { bytes: 8 }),
+    (pair_shape, 0, Shape { references: 3 }),
+    (pair_shape, 0, Shape { references: 1 }),
+    (pair_shape, 0, Shape { references: 2, weak_references: 1 }),
+    (Shape { bytes: 3 }, 0, Shape { bytes: 4 }),
+    (Shape { bytes: 4 }, 0, Shape { bytes: 3 }),
+    (Shape { bytes: 4 }, 0, Shape { weak_references: 1 }),
+    (string_shape, 4, Shape { bytes: 4 }),
+    (string_shape, 4, Shape { references_per_item: 1 << 32, bytes_per_item: 1 }),
+  )
+
+  sim.allow_panics(1)
+  expect tasks.isolated(() => {
+    var heap = Heap.new()
+    object = heap.allocate(heap.declare(from), length: length)
+    heap.set_layout(object, heap.declare(to))
+  }) fails tasks.StopReport { .. }
+
+  expect runtime.last_stop() is some(stop) and stop.message == "this layout doesn't fit the object"
 }
