@@ -25,7 +25,14 @@ const shapes = [
 ]
 
 // Every one of an object's bytes is `filler`. Its references after the first `ordinary` are weak.
-data Object { layout: Layout, references: List<Ref?>, ordinary: Int, byte_count: Int, filler: u8 }
+data Object {
+  layout: Layout,
+  length: Int,
+  references: List<Ref?>,
+  ordinary: Int,
+  byte_count: Int,
+  filler: u8,
+}
 
 fn Object.field_size(self) -> Int { 4 * @references.size + @byte_count }
 
@@ -159,6 +166,7 @@ fn World.allocate(edit self) {
   weak = shape.weak_references + length * shape.weak_references_per_item
   var object = Object {
     layout: @layouts[kind],
+    length,
     references: List.filled(ordinary + weak, none),
     ordinary,
     byte_count: shape.bytes + length * shape.bytes_per_item,
@@ -180,7 +188,6 @@ fn World.allocate(edit self) {
   after = @heap.stats()
   expect expected_size == after.size
   @check_allocation(before, after, ref, object.slot_size())
-  expect @heap.length(ref) == length
   @check_object(ref, object)
 
   object.filler = u8(@rng.between(1, 255))
@@ -211,7 +218,7 @@ fn World.check_allocation(self, before: Stats, after: Stats, ref: Ref, slot_size
 }
 
 fn World.check_object(self, ref: Ref, object: Object) {
-  expect @heap.layout(ref) == object.layout
+  expect @heap.layout(ref) == object.layout and @heap.length(ref) == object.length
   expect List.filled_by(@heap.reference_count(ref), i => @heap.get(ref, i)) == object.references
   expect @heap.bytes(ref) == List.filled(object.byte_count, object.filler)
 }
@@ -237,6 +244,41 @@ fn World.link(edit self) {
   target = @pick()
   @heap.set(source, index, target)
   @objects[source].references[index] = target
+}
+
+// Splits a total at random into a fixed part, and a part for each of `length` items.
+fn World.split(edit self, total: Int, length: Int) -> (Int, Int) {
+  per_item = @rng.below(if length == 0 { 2 } else { total / length + 1 })
+  (total - per_item * length, per_item)
+}
+
+// Gives an object a new layout that fits it, or sometimes the one that it has.
+fn World.change_layout(edit self) {
+  ref = @pick() else return
+  var object = @objects[ref]
+  ordinary = @rng.below(object.references.size + 1)
+  weak = object.references.size - ordinary
+  (references, references_per_item) = @split(ordinary, object.length)
+  (weak_references, weak_references_per_item) = @split(weak, object.length)
+  (bytes, bytes_per_item) = @split(object.byte_count, object.length)
+  has_items = references_per_item + weak_references_per_item + bytes_per_item > 0
+  if (has_items or object.length == 0) and @rng.chance(0.9) {
+    object.ordinary = ordinary
+    object.layout = @heap.declare(Shape {
+      references,
+      references_per_item,
+      weak_references,
+      weak_references_per_item,
+      bytes,
+      bytes_per_item,
+    })
+  }
+
+  before = @heap.stats()
+  @heap.set_layout(ref, object.layout)
+  expect @heap.stats() == before
+  @check_object(ref, object)
+  @objects[ref] = object
 }
 
 fn World.change_roots(edit self) {
@@ -307,8 +349,10 @@ test "the heap agrees with a plain model" (seed: u32, mark_stack_size: StackSize
   layouts = shapes.map(shape => heap.declare(shape))
   var world = World { heap, max_blocks: limit, layouts, rng: random.new(seed) }
   does_watch = world.rng.chance(0.7)
+  does_change_layouts = world.rng.chance(0.5)
   for _ in 0..600 {
     if does_watch and world.rng.chance(0.4) { world.change_watches() }
+    if does_change_layouts and world.rng.chance(0.3) { world.change_layout() }
     match world.rng.below(100) {
       0..=1 => world.collect()
       2 => world.sweep_all()
