@@ -249,6 +249,45 @@ pub fn Heap.layout(self, object: Ref) -> Layout {
 // many references and bytes as it has now, and one without items only fits a length of 0. The new
 // layout decides which of the references are weak.
 pub fn Heap.set_layout(edit self, object: Ref, layout: Layout) {
+  spec was_intact = (old self).is_intact()
+
+  // The object has the new layout, and otherwise reads as it did.
+  claim @has(object) and @layout(object) == layout and @length(object) == (old self).length(object)
+  claim if was_intact {
+    @reference_count(object) == (old self).reference_count(object)
+  }
+
+  claim if was_intact {
+    every index in 0..(old self).reference_count(object) {
+      @get(object, index) == (old self).get(object, index)
+    }
+  }
+
+  claim if was_intact { @bytes(object) == (old self).bytes(object) }
+
+  // It has the fields of an object that was allocated with that layout, so the layout did fit.
+  claim if was_intact {
+    @shapes.get(layout.number)?.declared is some(declared)
+      and (declared.has_items() or @length(object) == 0)
+      and @reference_count(object) == declared.reference_count(@length(object))
+      and @bytes(object).size == declared.bytes + declared.bytes_per_item * @length(object)
+  }
+
+  claim @shapes.get(layout.number)?.declared is some(declared) and every index: Int {
+    @is_weak(object, index)
+      == (index >= declared.references + declared.references_per_item * @length(object))
+  }
+
+  // Nothing else changes, and nothing at all if the object already had the layout.
+  claim every address: Int {
+    if was_intact and old @space.marks.contains(address) and address != object.address {
+      @keeps(old self, address)
+    }
+  }
+
+  claim @space.has_tables_of(old @space) and @stats() == (old self).stats()
+  claim if was_intact and layout == (old self).layout(object) { @keeps(old self, object.address) }
+
   length = @header(object).length
   shape = @shapes[layout.number]
   if not shape.fits(@fields(object), length) { panic("this layout doesn't fit the object") }
@@ -259,6 +298,15 @@ pub fn Heap.set_layout(edit self, object: Ref, layout: Layout) {
     @weak_holders.add(object.address)
   } else if @weak_holders.has(object.address) {
     @weak_holders.remove(object.address)
+  }
+
+  proof if was_intact {
+    integrity.layout_written(old @space, @space, @shapes, object.address)
+  }
+
+  proof if was_intact and layout.number == word_at(old @space.memory, object.address) {
+    objects.same_word_bytes(old @space.memory, @space.memory, object.address)
+    objects.same_word_bytes(old @space.memory, @space.memory, object.address + 4)
   }
 }
 

@@ -251,6 +251,32 @@ pub proof fn reference_written(
   prove is_anchored(view(after, shapes), after.marks, object)
 }
 
+// An object may get any header that leaves its references and its bytes where they are.
+pub proof fn layout_written(before: Space, after: Space, shapes: [SizedShape], object: Int) {
+  spec heap = view(before, shapes)
+
+  require holds_objects(before, shapes), before.marks.contains(object)
+  require is_write(before, after, object, object + header_size)
+  require word_at(after.memory, object) < shapes.size
+  require view(after, shapes).middle_of(object) == heap.middle_of(object)
+  require view(after, shapes).end_of(object) == heap.end_of(object)
+
+  claim holds_objects(after, shapes)
+  claim every address: Int {
+    if before.marks.contains(address) and address != object {
+      is_kept(before, after, shapes, address)
+    }
+  }
+
+  claim every at in object + header_size..heap.middle_of(object) - 3 {
+    word_at(after.memory, at) == word_at(before.memory, at)
+  }
+
+  other_objects(before, after, shapes, object, object, object + header_size)
+  objects.same_words(before.memory, after.memory, object + header_size, heap.middle_of(object))
+  prove is_anchored(view(after, shapes), after.marks, object)
+}
+
 // A header turns the blank bytes that the space has just given into an object.
 pub proof fn header_written(
   before: Space,

@@ -135,6 +135,17 @@ pub fn Fields.reference_at(self, index: Int) -> Int {
 // Says whether this shape, with `length` items, has as many references and bytes as `fields`. It
 // doesn't matter which of the references are weak.
 pub fn SizedShape.fits(self, fields: Fields, length: Size) -> Bool {
+  spec bytes = @declared.bytes + @declared.bytes_per_item * length
+  spec is_object = (fields.middle - fields.start) % reference_size == 0
+    and header_size + fields.end - fields.start <= max_heap_size
+
+  claim if is_object {
+    result
+      == ((length == 0 or @declared.has_items())
+        and fields.middle - fields.start == @declared.reference_count(length) * reference_size
+        and fields.end - fields.middle == bytes)
+  }
+
   if length > 0 and not @declared.has_items() { return false }
 
   // This comes first, since counting the references of a larger object could overflow.
@@ -181,6 +192,12 @@ pub proof fn same_words(before: [u8], after: [u8], from: Int, to: Int) {
   require after.size == before.size
   require every at in max(from, 0)..min(to, after.size) { after[at] == before[at] }
   claim every at in from..to - 3 { word_at(after, at) == word_at(before, at) }
+}
+
+// There's only one way to store a word.
+pub proof fn same_word_bytes(before: [u8], after: [u8], at: Int) {
+  require 0 <= at <= min(before.size, after.size) - 4, word_at(after, at) == word_at(before, at)
+  claim every byte in at..at + 4 { after[byte] == before[byte] }
 }
 
 spec fn Objects.shape_of(self, address: Int) -> Shape {
