@@ -38,6 +38,7 @@ do
     '_ = heap.stats()' \
     'object = heap.allocate(layout, [object])' \
     'heap.set(object, 0, heap.get(object, 0))' \
+    'heap.set_layout(object, layout)' \
     'heap.set_root(root, heap.get_root(root))' \
     'if index == 2 { heap.collect() } else { heap.sweep_all() }'
   do
