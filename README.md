@@ -36,6 +36,7 @@ That prints `ann: 11 bytes are live`. demo/main.stet is a tiny stack machine to 
 | `get(object, index)`, `set(object, index, target)` | Reads or writes a reference, which may be none. |
 | `bytes(object)` | Returns the object's bytes, to read or change in place. To copy from one object to another, write `heap.bytes(a).copy_from(copy heap.bytes(b))`. |
 | `layout(object)`, `length(object)`, `reference_count(object)`, `has(object)` | Describes an object, or says whether one is at that address. |
+| `set_layout(object, layout)` | Gives an object another layout that fits it, in place. |
 | `add_root(target)`, `get_root(root)`, `set_root(root, target)`, `remove_root(root)` | Registers a reference that your program holds. |
 | `watch(object)`, `unwatch(object)`, `take_waiting()` | Asks to get an object back when it dies, cancels that, or takes the next one that has died. |
 | `collect()`, `sweep_all()` | Marks now, or finishes sweeping now. You never have to call either. |
@@ -62,6 +63,11 @@ A collection that finds a watched object unreachable ends the watch, and puts th
 - Take promptly, since `allocate` can fail while waiting objects hold the room. If it does, take them and ask again.
 - Once the heap has grown after queuing objects, it collects each time a quarter of it has been allocated, as long as any object is watched. Otherwise dead watched objects could fill it again and again, and it would never stop growing.
 
+## Changing a layout
+`heap.set_layout(promise, forced)` changes an object's type in place, for every reference to it. A layout fits if, at the object's length, it gives as many references and bytes as the object has now. The shapes needn't be equal, but a layout without items fits only an object of length 0. One that doesn't fit panics.
+- The object keeps its address, length, bytes and references, and its place if it's watched or waiting. The call never collects, sweeps or grows the heap.
+- Weak and ordinary references count alike, and the new layout says which are which. One that has become weak reads as before until a collection finds its object unreachable, and one that has become ordinary keeps its object alive.
+
 ## Limits
 - Only `allocate` grows the heap, up to `max_blocks`, and `should_grow` reports that it will. You can't grow it by hand.
 - A block holds slots of one size until it's empty, so a heap that's limited to one block refuses a second size, however little of it is used. A block with no survivor counts as empty as soon as a collection ends, without being swept.
@@ -73,10 +79,11 @@ A collection that finds a watched object unreachable ends the watch, and puts th
 
 ## What's proved
 These hold for any shapes, any order of calls and any size of mark stack, including 0.
-- **A reachable object keeps its address and contents,** through collections, sweeps, growth and other allocations, even one that fails. So does all that a watched object reaches. Apart from the weak references that a collection clears, only `set` and a write through `bytes` change an object, and they change just the reference or the bytes that you name. Only you change a root, and two roots never share an entry of the table.
+- **A reachable object keeps its address and contents,** through collections, sweeps, growth and other allocations, even one that fails. So does all that a watched object reaches. Apart from the weak references that a collection clears, only `set`, `set_layout` and a write through `bytes` change an object, and they change just the reference, the layout or the bytes that you name. Only you change a root, and two roots never share an entry of the table.
 - **A collection ends, and keeps exactly the reachable objects and what the watched ones reach,** cycles or not. Each block that has no survivor then counts as empty. A collection changes none of the heap's bytes but weak references, and neither it nor `sweep_all` allocates memory. The backlog that takes the stack's overflow has room for every address in the heap.
 - **A weak reference gives the very object that you stored, or none.** A collection clears it just if that object is unreachable, even a collection in an allocation that fails.
 - **A watched or waiting object is never freed,** until you take or unwatch it. A collection queues a watched object just if it's unreachable, and ends its watch. Objects are taken once each, in the order above, and `stats` counts them exactly. Watching, unwatching and taking change nothing else in the heap.
+- **Changing an object's layout keeps its address, length, bytes and references,** and changes no other object, root, watch or statistic. If `set_layout` returns, the layout did fit, the object has it, and its references are weak just where that layout says. Giving an object its own layout changes none of it.
 - **A new object is blank** apart from the references that you gave, has the layout, length and size that you asked for, and overlaps no other. Its slot size is the smallest that holds it. No root or stored reference, weak or not, ever dangles.
 - **The heap grows only when no block, swept or not, could take the request,** and never past `max_blocks`. Only `allocate` grows it. If a block has room when you call, `allocate` doesn't fail or grow, and nor does it collect unless an object is watched. Room is an unused slot of the object's slot size, or enough empty blocks in a row.
 - **`OutOfMemory` comes only when there's no room, even after collecting and with the heap grown to `max_blocks`.** An object of over 4 GiB is refused without a collection.
@@ -93,10 +100,11 @@ The proofs stop at calls that return or fail, and don't show that a correct call
 - How the bytes that aren't unswept divide into live, free and overhead, and the count that `stats` gives of stack overflows.
 - When the heap collects and when it grows instead, by how much, and `should_grow`. That includes that dropping watched objects doesn't make it grow without end.
 - An allocation sweeps at most one block, and an unreachable object lasts until the next collection.
-- A correct call doesn't panic, and marking scans each object once.
+- A correct call doesn't panic, which includes that `set_layout` accepts every layout that fits.
+- Marking scans each object once, and changing a layout stays quick for an object of 4 GiB.
 - Collecting, watching, unwatching and taking stay quick with a million objects watched.
 
-tests/model.tests runs random programs beside a plain model, with mark stacks of 0 to 4 entries, and checks the proved rules too. test/largest.sh fills a heap of 4 GiB, and test/largest_watched.sh does so with weak references, and watches a million objects. test/importer.sh builds the example above in a new project. slow/importer_with_claims.sh, which the gate doesn't run, proves a program that has a claim of its own and writes bytes in many ways.
+tests/model.tests runs random programs beside a plain model, with mark stacks of 0 to 4 entries, and checks the proved rules too. test/largest.sh fills a heap of 4 GiB, and test/largest_watched.sh does so with weak references, and watches a million objects. test/largest_layouts.sh changes the layouts of objects that fill it. test/importer.sh builds the example above in a new project. slow/importer_with_claims.sh, which the gate doesn't run, proves a program that has a claim of its own and writes bytes in many ways.
 
 ## What's checked at run time
 Each `Ref`, `Root`, index and length that you pass is checked, and one that this heap doesn't have panics. tests/misuse.tests tries those. Another heap's handle passes if it matches one of this heap's own.
