@@ -79,27 +79,30 @@ A collection that finds a watched object unreachable ends the watch, and puts th
 
 ## What's proved
 These hold for any shapes, any order of calls and any size of mark stack, including 0.
-- **A reachable object keeps its address and contents,** through collections, sweeps, growth and other allocations, even one that fails. So does all that a watched object reaches. Apart from the weak references that a collection clears, only `set`, `set_layout` and a write through `bytes` change an object, and they change just the reference, the layout or the bytes that you name. Only you change a root, and two roots never share an entry of the table.
-- **A collection ends, and keeps exactly the reachable objects and what the watched ones reach,** cycles or not. Each block that has no survivor then counts as empty. A collection changes none of the heap's bytes but weak references, and neither it nor `sweep_all` allocates memory. The backlog that takes the stack's overflow has room for every address in the heap.
-- **A weak reference gives the very object that you stored, or none.** A collection clears it just if that object is unreachable, even a collection in an allocation that fails.
-- **A watched or waiting object is never freed,** until you take or unwatch it. A collection queues a watched object just if it's unreachable, and ends its watch. Objects are taken once each, in the order above, and `stats` counts them exactly. Watching, unwatching and taking change nothing else in the heap.
-- **Changing an object's layout keeps its address, length, bytes and references,** and changes no other object, root, watch or statistic. If `set_layout` returns, the layout did fit, the object has it, and its references are weak just where that layout says. Giving an object its own layout changes none of it.
+- **A reachable object keeps its address and contents,** through collections, sweeps, growth and other allocations, even one that fails. So does all that a watched object reaches.
+- **Only you change those objects,** apart from the weak references that a collection clears. `set`, `set_layout` and a write through `bytes` change just the reference, the layout or the bytes that you name. Only you change a root, and changing one changes no other.
+- **A collection ends, and keeps exactly the reachable objects and what the watched ones reach,** cycles or not. Each block that has no survivor then counts as empty. A collection changes none of the heap's bytes but weak references, and neither it nor `sweep_all` allocates memory. The bitmap that takes the mark stack's overflow can't overflow in turn.
+- **A weak reference gives the very object that you stored, or none.** A collection clears it if that object is unreachable, and never otherwise. That includes a collection in an allocation that fails.
+- **A watched or waiting object is never freed,** until you take or unwatch it. A collection queues exactly the watched objects that are unreachable, and ends their watches. Objects are taken once each, in the order above, and `stats` counts them exactly. Watching, unwatching and taking change nothing else in the heap.
+- **Changing an object's layout keeps its address, length, bytes and references,** and changes no other object, root, watch or statistic. If `set_layout` returns, the layout did fit, the object has it, and its references are weak just where that layout says. Giving an object the layout that it already has changes nothing.
 - **A new object is blank** apart from the references that you gave, has the layout, length and size that you asked for, and overlaps no other. Its slot size is the smallest that holds it. No root or stored reference, weak or not, ever dangles.
 - **The heap grows only when no block, swept or not, could take the request,** and never past `max_blocks`. Only `allocate` grows it. If a block has room when you call, `allocate` doesn't fail or grow, and nor does it collect unless an object is watched. Room is an unused slot of the object's slot size, or enough empty blocks in a row.
-- **`OutOfMemory` comes only when there's no room, even after collecting and with the heap grown to `max_blocks`.** An object of over 4 GiB is refused without a collection.
+- **`OutOfMemory` comes only when there's no room, even after collecting and with the heap grown to `max_blocks`.** Dead watched objects still hold their room after that collection. An object of over 4 GiB is always refused.
 - **Only `allocate` and `sweep_all` sweep,** and both end. An allocation sweeps only blocks of its own slot size.
 - **After `sweep_all`, live, free and overhead bytes add up to the heap's size.** At any other time they do with the unswept bytes, which are the unused slots of the blocks that are waiting.
 
+**An unreachable object is only tested to last, unchanged, until the next collection,** unless a watched object reaches it. You rely on that when you use an object that you've made or taken and not yet rooted, or one that only a weak reference gives you.
+
 The claims are on `Heap` and its methods in marksweep.stet, in terms that heap/promises.stet defines. proved.stet ties those terms to what `get`, `bytes` and the other calls return. Most suppose `is_intact()`, which is proved of a new heap, and to be kept by every call and by any write through `bytes`.
 
-Your program has nothing to prove about how it uses the heap. If it has claims of its own, its first `stet prove` also repeats the heap's proofs, which takes about two minutes.
+Your program has nothing to prove about how it uses the heap. If it has claims of its own, its first `stet prove` also repeats the heap's proofs, which takes two or three minutes.
 
 The proofs stop at calls that return or fail, and don't show that a correct call never panics. Nor can they tell that a `Ref`, `Layout` or `Root` is from another heap, or that a collected `Ref`'s address has been reused. The heap stays sound then, but the call acts on another object or root.
 
 ## What's only tested
 - How the bytes that aren't unswept divide into live, free and overhead, and the count that `stats` gives of stack overflows.
-- When the heap collects and when it grows instead, by how much, and `should_grow`. That includes that dropping watched objects doesn't make it grow without end.
-- An allocation sweeps at most one block, and an unreachable object lasts until the next collection.
+- When the heap collects and when it grows instead, by how much, and `should_grow`. That includes that dropping watched objects doesn't make it grow without end, and that an object of over 4 GiB is refused without a collection. REVIEWS.md has two programs for which the heap chooses badly.
+- An allocation sweeps at most one block.
 - A correct call doesn't panic, which includes that `set_layout` accepts every layout that fits.
 - Marking scans each object once, and changing a layout stays quick for an object of 4 GiB.
 - Collecting, watching, unwatching and taking stay quick with a million objects watched.
