@@ -1,5 +1,52 @@
 # Reviews
 
+## 2027-01-07, at 49dd10e
+One new bug, in programs that watch nothing. I looked mostly at long runs, the rules for growing, and ways of importing the package. The program hasn't changed since the review below, so its two bugs are still open.
+
+### Bug 3. A small cache makes the heap grow to its limit, and then `allocate` fails with almost nothing live
+**Input.** A program overwrites the entries of one fixed table with new pairs, and now and then needs one temporary string:
+```
+var heap = Heap.new(Options { max_blocks })
+pair = heap.declare(Shape { references: 2 })
+string = heap.declare(Shape { bytes_per_item: 1 })
+cache = heap.allocate(heap.declare(Shape { references: entries }))
+_ = heap.add_root(cache)
+for round in 1..=30 {
+  for entry in 0..entries {
+    for _ in 0..pairs { heap.set(cache, entry, heap.allocate(pair)) }
+  }
+
+  _ = heap.allocate(string, length: size)
+}
+```
+**Right answer.** The heap stays small, and every allocation succeeds. What's reachable is the same in every round, and SPEC.md asks for "a heap that cleans up after itself". README.md says that you never have to call `collect`. Yet calling it after every tenth entry is enough to run case A in 12 blocks and case B in 776, with no failure.
+
+**What it did.** The heap grew by half in nearly every round, up to its limit, and then the string was refused with `OutOfMemory`.
+
+| Case | `max_blocks` | `entries` | `pairs` | `size` | First refused | Live bytes then |
+|-|-|-|-|-|-|-|
+| A | 256 (1 MiB, as in README.md's example) | 1,000 | 100 | 20 | round 11 | 12,000 |
+| B | 65,536 (256 MiB) | 2,000 | 10,000 | 1,000,000 | round 18 | 24,000 |
+| C | the default (4 GiB) | 30,000 | 10,000 | 1,000,000 | round 29 | 360,000 |
+
+In B and C, 97% of the blocks were empty. When I caught the failure and went on, every later round failed too, even after `collect` and `sweep_all`. With the default limit, B doesn't fail, but takes **393 MiB for its 24,000 live bytes**. A list that keeps one pair in 10,000 for good, in place of the table, fails in the same way. A takes under a second to run, B about 15 s and C four minutes.
+
+Each step follows the letter of NOTES.md, which allows a refusal when empty blocks are scattered, as README.md does when blocks hold another size. I count it as a bug because the heap's own growth leads there, on an ordinary program, and neither page warns of that.
+
+### Known gaps, for the owner to decide
+These are beside the ones that the review below lists.
+- **A dropped `Root`.** When `OutOfMemory` passed between `add_root` and `remove_root` and was caught further out, ten such failures left a heap of 1 MiB full of strings of 100,000 bytes. No call can release them.
+- **"Take them and ask again" can need more than one more try.** In a heap of 2 blocks, a waiting writer referred to a watched file, and nothing was rooted. A request for both blocks failed twice, with the queue emptied after each failure, and then succeeded. A caller that retries once gives up too soon.
+
+### What else I tried
+All of it was through separate programs that import the package, and none of it went wrong.
+- 200 random programs of 5,000 steps, checked call by call against NOTES.md's rules for `should_grow`, for collecting early and for how much the heap grows. They made 193,638 collections in allocations.
+- 150 workloads of 1 GB each with no watches, with mixed sizes in phases and a table of survivors. None collected too often, and the heap was at most 57 times its survivors.
+- Marking a vector of 8 million pairs that refer to each other at random, with stacks of 0, 1 and 1,024. Each took under a second.
+- 700 different large sizes in a heap of 4 GiB, half of it cut into gaps that were too short for them. That took under a second too.
+- Copying a heap that has roots and watches, and then changing the copy. The original was untouched.
+- An importer under `stet run`, `stet test`, `stet build` and `stet release`. Another, with a claim of its own and heaps in a record and in an array, passed `stet prove` in just over three minutes.
+
 ## 2027-01-06, at a120616
 Two bugs, both in programs that watch objects. I found no lost object, wrong answer or wrong panic, and nothing wrong with `set_layout`.
 
