@@ -1,0 +1,69 @@
+// Runs programs that allocate for a long time and keep little. Each needs only a small heap.
+
+import marksweep { Heap, Options, Shape, block_size }
+
+const pair_shape = Shape { references: 2 }
+const string_shape = Shape { bytes_per_item: 1 }
+
+fn check(is_right: Bool) {
+  if not is_right { panic("a long run gave a wrong answer") }
+}
+
+fn check_end(edit heap: Heap, most_blocks: Int, live: Int) {
+  check(heap.stats().size <= most_blocks * block_size)
+  heap.collect()
+  check(heap.stats().bytes.live == live)
+}
+
+// Overwrites each entry of a table many times in a round, and then needs one string.
+fn run_cache(options: Options, entries: Int, pairs: Int, string_length: Int) -> Heap {
+  var heap = Heap.new(options)
+  pair = heap.declare(pair_shape)
+  string = heap.declare(string_shape)
+  cache = heap.allocate(heap.declare(Shape { references: entries }))
+  _ = heap.add_root(cache)
+  for _ in 0..30 {
+    for entry in 0..entries {
+      for _ in 0..pairs { heap.set(cache, entry, heap.allocate(pair)) }
+    }
+
+    _ = heap.allocate(string, length: string_length)
+  }
+
+  heap
+}
+
+fn cache_with_a_short_string() {
+  var heap = run_cache(Options { max_blocks: 256 }, entries: 1000, pairs: 100, string_length: 20)
+  check_end(edit heap, most_blocks: 64, live: 12_000)
+}
+
+fn cache_with_a_long_string(options: Options) {
+  var heap = run_cache(options, entries: 500, pairs: 2000, string_length: 100_000)
+  check_end(edit heap, most_blocks: 256, live: 6000)
+}
+
+fn list_that_keeps_few_pairs() {
+  var heap = Heap.new(Options { max_blocks: 2048 })
+  pair = heap.declare(pair_shape)
+  string = heap.declare(string_shape)
+  list = heap.add_root(none)
+  for _ in 0..30 {
+    for _ in 0..500 {
+      for _ in 0..1999 { _ = heap.allocate(pair) }
+      heap.set_root(list, heap.allocate(pair, [heap.get_root(list)]))
+    }
+
+    _ = heap.allocate(string, length: 100_000)
+  }
+
+  check_end(edit heap, most_blocks: 512, live: 120_000)
+}
+
+fn main() {
+  cache_with_a_short_string()
+  cache_with_a_long_string(Options { max_blocks: 2048 })
+  cache_with_a_long_string(Options {})
+  list_that_keeps_few_pairs()
+  Console.print("all ran well")
+}
