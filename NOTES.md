@@ -17,12 +17,16 @@ None.
 11. Watching, unwatching and taking never collect, sweep or grow the heap.
 12. Changing an object's layout keeps its address, length, bytes and references, and changes no other object, no watch and no statistic. It never collects, sweeps or grows the heap.
 13. A program that never changes a layout gets the same answers, as quickly, as if it couldn't.
+14. An allocation that has room never fails or grows the heap.
+15. A program whose live data stays small runs in a small heap without collecting by hand, within the limits that README.md gives.
 
 "Reachable" means by ordinary references alone, from a root, a waiting object or any reference given to the allocation under way.
 
 ## Other rules
-- `should_grow` is true if the last collection's survivors, with their overhead and the table of roots, came to more than half of the heap. That table counts as 8 bytes for each root that there has been at once. It's also true if an allocation forced that collection before a quarter of the heap had been allocated since the one before, counting overhead and the new object. Growing clears it, and it can stay true at the limit.
+- `should_grow` is true if the last collection's survivors, with their overhead and the table of roots, came to more than half of the heap. That table counts as 8 bytes for each root that there has been at once. It's also true if an allocation that had no room forced that collection before a quarter of the heap had been allocated since the one before, counting overhead and the new object. Growing clears it, and it can stay true at the limit.
 - When an allocation finds no room, the heap grows if `should_grow` is true and its limit leaves room for the object. Otherwise it collects, and grows only if there's still no room.
+- An early collection comes at the start of an allocation, room or not, and the heap grows only if there's then no room. One is due when a batch of bytes, counting overhead, has been allocated since the last collection, by either of the next two rules.
+- The heap counts as scattered, for good, once an allocation finds no room although half of the heap, and at least 16 blocks, is unused. Empty blocks at its end don't count as unused here. Its batch is then the largest of these, as of the last collection: three times the survivors and the table of roots, a quarter of the empty blocks, 1/32 of the heap, and 16 blocks.
 - Once the heap has grown when its last collection had queued an object, it collects early, for good. Then, if any object is watched and a quarter of the heap has been allocated since the last collection, counting overhead, an allocation collects first, room or not, and grows only if there's then no room. That's what keeps a program that drops watched objects, and takes them promptly, from growing the heap without end.
 - The heap grows by half, or by what the request needs if that's more, but not past its limit. It doesn't grow for a request that then wouldn't fit, and it never shrinks.
 - An object counts as live, and may be used, until a collection frees it. That includes a waiting object, and all that it reaches.

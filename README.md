@@ -68,6 +68,14 @@ A collection that finds a watched object unreachable ends the watch, and puts th
 - The object keeps its address, length, bytes and references, and its place if it's watched or waiting. The call never collects, sweeps or grows the heap.
 - Weak and ordinary references count alike, and the new layout says which are which. One that has become weak reads as before until a collection finds its object unreachable, and one that has become ordinary keeps its object alive.
 
+## When the heap collects
+At first the heap collects only when an allocation finds no room. But objects never move, so a few survivors among much garbage, as in a cache, can hold every block, and leave none for another size. Once a request finds no room in a heap that's mostly unused, the heap collects early from then on, which keeps new survivors together in its lowest blocks. NOTES.md has the exact rules.
+
+The heap can't foresee what you'll keep, so this is where that stops helping:
+- It starts only after survivors have been scattered once, and the heap has to grow past those. If it's already at `max_blocks`, as when `initial_blocks` is as large or your data once filled it, requests can be refused until those survivors die.
+- Allow about six times your live objects and your largest request, plus 64 blocks. A tighter limit can refuse a request while little is live.
+- Each slot size that you use in a long phase of its own can hold blocks for three times all your live objects, or more. A cache of eight sizes, filled one size at a time, took about 40 times its live data.
+
 ## Limits
 - Only `allocate` grows the heap, up to `max_blocks`, and `should_grow` reports that it will. You can't grow it by hand.
 - A block holds slots of one size until it's empty, so a heap that's limited to one block refuses a second size, however little of it is used. A block with no survivor counts as empty as soon as a collection ends, without being swept.
@@ -86,7 +94,7 @@ These hold for any shapes, any order of calls and any size of mark stack, includ
 - **A watched or waiting object is never freed,** until you take or unwatch it. A collection queues exactly the watched objects that are unreachable, and ends their watches. Objects are taken once each, in the order above, and `stats` counts them exactly. Watching, unwatching and taking change nothing else in the heap.
 - **Changing an object's layout keeps its address, length, bytes and references,** and changes no other object, root, watch or statistic. If `set_layout` returns, the layout did fit, the object has it, and its references are weak just where that layout says. Giving an object the layout that it already has changes nothing.
 - **A new object is blank** apart from the references that you gave, has the layout, length and size that you asked for, and overlaps no other. Its slot size is the smallest that holds it. No root or stored reference, weak or not, ever dangles.
-- **The heap grows only when no block, swept or not, could take the request,** and never past `max_blocks`. Only `allocate` grows it. If a block has room when you call, `allocate` doesn't fail or grow, and nor does it collect unless an object is watched. Room is an unused slot of the object's slot size, or enough empty blocks in a row.
+- **The heap grows only when no block, swept or not, could take the request,** and never past `max_blocks`. Only `allocate` grows it. If a block has room when you call, `allocate` doesn't fail or grow, and nor does it collect unless an object is watched or the heap has found its survivors scattered. Room is an unused slot of the object's slot size, or enough empty blocks in a row.
 - **`OutOfMemory` comes only when there's no room, even after collecting and with the heap grown to `max_blocks`.** Dead watched objects still hold their room after that collection. An object of over 4 GiB is always refused.
 - **Only `allocate` and `sweep_all` sweep,** and both end. An allocation sweeps only blocks of its own slot size.
 - **After `sweep_all`, live, free and overhead bytes add up to the heap's size.** At any other time they do with the unswept bytes, which are the unused slots of the blocks that are waiting.
@@ -101,13 +109,13 @@ The proofs stop at calls that return or fail, and don't show that a correct call
 
 ## What's only tested
 - How the bytes that aren't unswept divide into live, free and overhead, and the count that `stats` gives of stack overflows.
-- When the heap collects and when it grows instead, by how much, and `should_grow`. That includes that dropping watched objects doesn't make it grow without end, and that an object of over 4 GiB is refused without a collection. REVIEWS.md has two programs for which the heap chooses badly.
+- When the heap collects and when it grows instead, by how much, and `should_grow`. That includes that a cache or a list that keeps little runs in a small heap, that dropping watched objects doesn't make it grow without end, and that an object of over 4 GiB is refused without a collection. REVIEWS.md has two programs for which the heap chooses badly.
 - An allocation sweeps at most one block.
 - A correct call doesn't panic, which includes that `set_layout` accepts every layout that fits.
 - Marking scans each object once, and changing a layout stays quick for an object of 4 GiB.
 - Collecting, watching, unwatching and taking stay quick with a million objects watched.
 
-tests/model.tests runs random programs beside a plain model, with mark stacks of 0 to 4 entries, and checks the proved rules too. test/largest.sh fills a heap of 4 GiB, and test/largest_watched.sh does so with weak references, and watches a million objects. test/largest_layouts.sh changes the layouts of objects that fill it. test/importer.sh builds the example above in a new project. slow/importer_with_claims.sh, which the gate doesn't run, proves a program that has a claim of its own and writes bytes in many ways.
+tests/model.tests runs random programs beside a plain model, with mark stacks of 0 to 4 entries, and checks the proved rules too. test/long_runs.sh makes tens of millions of objects in small heaps. test/largest.sh fills a heap of 4 GiB, and test/largest_watched.sh does so with weak references, and watches a million objects. test/largest_layouts.sh changes the layouts of objects that fill it. test/importer.sh builds the example above in a new project. slow/importer_with_claims.sh, which the gate doesn't run, proves a program that has a claim of its own and writes bytes in many ways.
 
 ## What's checked at run time
 Each `Ref`, `Root`, index and length that you pass is checked, and one that this heap doesn't have panics. tests/misuse.tests tries those. Another heap's handle passes if it matches one of this heap's own.

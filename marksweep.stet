@@ -84,6 +84,10 @@ pub type Heap {
   should_grow: Bool = false,
   used_after_collection: Size = 0,
   collections: Size = 0,
+  // A request has found no room although most of the heap was unused. From then on the heap
+  // collects each time that it has allocated `scattered_batch` bytes.
+  is_scattered: Bool = false,
+  scattered_batch: Int = 0,
   // The last collection queued an object.
   has_just_queued: Bool = false,
   // The heap has grown after such a collection. If it went on collecting only when it's full, dead
@@ -158,7 +162,7 @@ pub fn Heap.allocate(edit self, layout: Layout, references: [Ref?] = [], length:
   spec needed = (old self).size_of(layout, length)
 
   // The heap grows only if none of its blocks, swept or not, could take the object. If one could at
-  // the start, there's no collection either, unless watched objects have made one due.
+  // the start, there's no collection either, unless an early one is due.
   claim before Space.grow(full, _) { not was_intact or full.is_full_for(needed) }
 
   claim if was_intact and (old @space).has_room(needed) {
@@ -577,7 +581,10 @@ fn Heap.collect_keeping(edit self, kept: [Ref?]) {
   @weak_holders.intersect(@space.marks)
   @collections += 1
   @used_after_collection = @space.used_bytes()
-  @should_grow = growth.is_crowded(@space.used_bytes() + @roots.table_size(), @space.memory.size)
+  traced = @space.used_bytes() + @roots.table_size()
+  @should_grow = growth.is_crowded(traced, @space.memory.size)
+  @scattered_batch =
+    growth.scattered_batch(traced, @space.empty_blocks * block_size, @space.memory.size)
 }
 
 // Returns the size of the fields of the objects that it marked.
@@ -740,7 +747,7 @@ inline fn Heap.make_blank(edit self, header: Header, size: Size, kept: [Ref?]) -
   }
 
   proof @reachable_are_marked(kept)
-  if @is_collection_due() { return @collect_for(header, size, kept) }
+  if @is_collection_due() { return @collect_for(header, size, kept, is_early: true) }
   if @place(header, size) is some(address) { return address }
 
   spec swept = self
@@ -779,6 +786,7 @@ inline fn Heap.place(edit self, header: Header, size: Size) -> u32? {
 
   address = @space.allocate(size, header_size) else {
     proof if is_ready { integrity.spared_objects(old @space, @space, @shapes) }
+    if growth.is_scattered(@space.stranded_bytes(size), @space.memory.size) { @is_scattered = true }
     return none
   }
 
@@ -813,21 +821,26 @@ fn Heap.make_room(edit self, header: Header, size: Size, kept: [Ref?]) -> u32 fa
 
   proof @reachable_are_marked(kept)
   if @should_grow and @grow_for(header, size) is some(address) { return address }
-  @collect_for(header, size, kept)
+  @collect_for(header, size, kept, is_early: false)
 }
 
 // Says whether an allocation should collect, even if there's room for it.
 fn Heap.is_collection_due(self) -> Bool {
-  // A program that watches nothing never has to.
-  claim if result { @watches.watch_list().size > 0 }
+  // A program that watches nothing only has to if its survivors have been scattered.
+  claim if result { @is_scattered or @watches.watch_list().size > 0 }
 
+  if @is_scattered and @allocated_bytes() >= @scattered_batch { return true }
   @collects_early
     and @watches.watched_count() > 0
-    and growth.is_batch_full(@space.used_bytes() - @used_after_collection, @space.memory.size)
+    and growth.is_batch_full(@allocated_bytes(), @space.memory.size)
 }
 
+// Returns the bytes that have been allocated since the last collection, with their overhead.
+fn Heap.allocated_bytes(self) -> Int { @space.used_bytes() - @used_after_collection }
+
 // Collects and then allocates, growing the heap if there's still no room.
-fn Heap.collect_for(edit self, header: Header, size: Size, kept: [Ref?]) -> u32 fails OutOfMemory {
+fn Heap.collect_for(edit self, header: Header, size: Size, kept: [Ref?], is_early: Bool) -> u32
+    fails OutOfMemory {
   spec is_ready = (old self).is_request(header, size, kept)
 
   claim before Space.grow(full, _) { not is_ready or full.is_full_for(size) }
@@ -846,9 +859,9 @@ fn Heap.collect_for(edit self, header: Header, size: Size, kept: [Ref?]) -> u32 
   }
 
   proof @reachable_are_marked(kept)
-  allocated = @space.used_bytes() - @used_after_collection + size
+  allocated = @allocated_bytes() + size
   @collect_keeping(kept)
-  if growth.is_fragmented(allocated, @space.memory.size) { @should_grow = true }
+  if not is_early and growth.is_fragmented(allocated, @space.memory.size) { @should_grow = true }
   proof if is_ready and (old @space).has_room(size) { @space.keeps_room(old @space, size) }
 
   spec collected = self

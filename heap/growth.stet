@@ -1,5 +1,10 @@
-// When the heap should grow, and by how much. These rules keep the time that's spent collecting in
-// proportion to what the program allocates.
+// When the heap should collect or grow, and by how much. These rules keep its size in proportion to
+// what the program keeps, and the time that's spent collecting to what it allocates.
+
+import ./sizes { block_size }
+
+// Survivors may spread over this much room before it's worth collecting early to prevent that.
+const harmless_spread = 16 * block_size
 
 // Says whether another collection would cost more than it's likely to free. `traced` is the size of
 // what the last one had to look at, which is the survivors and the table of roots.
@@ -8,6 +13,20 @@ pub fn is_crowded(traced: Size, heap_size: Size) -> Bool { traced > heap_size / 
 // Says whether the heap ran out of room too soon after a collection. That can happen with few
 // survivors, if they're scattered over blocks of other sizes than the program now wants.
 pub fn is_fragmented(allocated: Size, heap_size: Size) -> Bool { allocated < heap_size / 4 }
+
+// Says whether survivors are so spread out that growing alone won't help, since the next ones would
+// spread over the new room too. `stranded` is the unused room that a request couldn't use.
+pub fn is_scattered(stranded: Int, heap_size: Size) -> Bool {
+  stranded >= max(heap_size / 2, harmless_spread)
+}
+
+// Returns how many bytes a scattered heap allocates between collections. Allocation starts again
+// from the lowest blocks after each, so survivors stay among those and the rest stay empty.
+pub fn scattered_batch(traced: Size, empty_bytes: Size, heap_size: Size) -> Int {
+  // A collection visits every block, as well as all that it traces.
+  worth_collecting = max(3 * traced, heap_size / 32)
+  max(worth_collecting, max(empty_bytes / 4, harmless_spread))
+}
 
 // Says whether a heap that collects early has allocated enough to do so. A dead watched object
 // holds its room until the second collection, so two such batches leave half of the heap for the

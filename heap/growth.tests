@@ -6,3 +6,17 @@ test blocks_to_add {
   90, 10, 100 => 10
   90, 11, 100 => none
 }
+
+test is_scattered {
+  65_535, 70_000   => false
+  65_536, 70_000   => true
+  99_999, 200_000  => false
+  100_000, 200_000 => true
+}
+
+test scattered_batch {
+  100, 4096, 409_600       => 65_536
+  30_000, 4096, 409_600    => 90_000
+  100, 327_680, 409_600    => 81_920
+  30_000, 4096, 40_960_000 => 1_280_000
+}

@@ -56,6 +56,10 @@ type World {
   used_after_collection: Int = 0,
   should_grow: Bool = false,
   collections: Int = 0,
+  empty_after_collection: Int = 0,
+  traced: Int = 0,
+  size_at_collection: Int = 0,
+  is_scattered: Bool = false,
   has_just_queued: Bool = false,
   collects_early: Bool = false,
 }
@@ -130,7 +134,31 @@ fn World.follow_collection(edit self, kept: [Ref?], heap_size: Int) {
   @forget_unreachable(kept)
   @collections += 1
   @used_after_collection = @used_bytes(heap_size)
-  @should_grow = 2 * (@used_after_collection + 8 * @most_roots) > heap_size
+  @empty_after_collection = block * @occupants(heap_size).count(sizes => sizes.is_empty())
+  @traced = @used_after_collection + 8 * @most_roots
+  @size_at_collection = heap_size
+  @should_grow = 2 * @traced > heap_size
+}
+
+fn World.is_collection_due(self, heap_size: Int) -> Bool {
+  batch = @used_bytes(heap_size) - @used_after_collection
+  is_due_for_scattering = @is_scattered
+    and batch >= 16 * block
+    and batch >= 3 * @traced
+    and 4 * batch >= @empty_after_collection
+    and 32 * batch >= @size_at_collection
+
+  is_due_for_watches = @collects_early and not @watched.is_empty() and 4 * batch >= heap_size
+  is_due_for_scattering or is_due_for_watches
+}
+
+// Says whether there's room, and if there isn't, notices whether that's for scattered survivors.
+fn World.finds_room(edit self, slot_size: Int, heap_size: Int) -> Bool {
+  if @has_room(slot_size, heap_size) { return true }
+  last_used = @occupants(heap_size).find_last_where(sizes => not sizes.is_empty()) else -1
+  unused = (last_used + 1) * block - @used_bytes(heap_size)
+  if 2 * unused >= heap_size and unused >= 16 * block { @is_scattered = true }
+  false
 }
 
 // Decides whether an allocation collects and grows, and returns the size that the heap should have
@@ -138,14 +166,13 @@ fn World.follow_collection(edit self, kept: [Ref?], heap_size: Int) {
 fn World.make_room(edit self, object: Object, kept: [Ref?], heap_size: Int) -> Int? {
   slot_size = object.slot_size()
   limit = @max_blocks * block
-  batch = @used_bytes(heap_size) - @used_after_collection
-  is_due = @collects_early and not @watched.is_empty() and 4 * batch >= heap_size
-  if not is_due and @has_room(slot_size, heap_size) { return heap_size }
+  is_due = @is_collection_due(heap_size)
+  if not is_due and @finds_room(slot_size, heap_size) { return heap_size }
   if is_due or not (@should_grow and @has_room(slot_size, limit)) {
     allocated = @used_bytes(heap_size) - @used_after_collection + 8 + object.field_size()
     @follow_collection(kept, heap_size)
-    if 4 * allocated < heap_size { @should_grow = true }
-    if @has_room(slot_size, heap_size) { return heap_size }
+    if not is_due and 4 * allocated < heap_size { @should_grow = true }
+    if @finds_room(slot_size, heap_size) { return heap_size }
     if not @has_room(slot_size, limit) { return none }
   }
 

@@ -1,9 +1,9 @@
 // A program whose live data stays small has to run in a small heap, however its survivors are
 // spread among its garbage.
 
-import marksweep { Heap, Shape, block_size }
+import marksweep { Heap, Options, Shape, block_size }
 import random
-import ./helpers { string_shape }
+import ./helpers { pair_shape, string_shape }
 
 type Keeper = cache | list
 
@@ -37,4 +37,52 @@ test "a few survivors among much garbage need only a small heap" (seed: u32, kee
     kept = if keeper is :list { round * entries } else { entries }
     expect heap.stats().size <= 6 * (kept * most_taken(length) + request) + 64 * block_size
   }
+}
+
+// Returns a heap that has just grown for a string, because each of its blocks had a survivor.
+fn grown_past_survivors(blocks: Int, survivors_per_block: Int) -> Heap {
+  var heap = Heap.new(Options { initial_blocks: blocks })
+  pair = heap.declare(pair_shape)
+  list = heap.add_root(none)
+  for index in 0..blocks * 256 {
+    object = heap.allocate(pair, [heap.get_root(list)])
+    if index % 256 < survivors_per_block { heap.set_root(list, object) }
+  }
+
+  _ = heap.allocate(heap.declare(string_shape), length: 20)
+  heap
+}
+
+// Collects, and returns how many bytes of pairs can be made before the heap does so again.
+fn bytes_between_collections(edit heap: Heap) -> Int {
+  pair = heap.declare(pair_shape)
+  heap.collect()
+  collections = heap.stats().collections
+  var bytes = 0
+  loop {
+    _ = heap.allocate(pair)
+    if heap.stats().collections > collections { return bytes }
+    bytes += 16
+  }
+}
+
+test "a heap collects early once a request couldn't use half of it, and at least 16 blocks" {
+  (blocks, survivors_per_block, batch) = each(
+    (16, 1, 24 * block_size - 16 * 16),
+    (17, 1, 16 * block_size),
+    (100, 16, 3 * (100 * 16 * 16 + 8) + 8),
+    (1000, 1, 500 * block_size / 4),
+  )
+
+  var heap = grown_past_survivors(blocks, survivors_per_block)
+  expect bytes_between_collections(edit heap) == batch
+  expect not heap.stats().should_grow
+}
+
+test "growing for a large object doesn't make a heap collect early" {
+  var heap = Heap.new()
+  string = heap.declare(string_shape)
+  _ = heap.add_root(heap.allocate(string))
+  for blocks in [100, 200] { _ = heap.allocate(string, length: blocks * block_size - 8) }
+  expect bytes_between_collections(edit heap) == 201 * block_size - 16
 }
