@@ -2,6 +2,7 @@
 
 import marksweep { Heap, Options, Shape, block_size }
 
+const file_shape = Shape { bytes: 8 }
 const pair_shape = Shape { references: 2 }
 const string_shape = Shape { bytes_per_item: 1 }
 
@@ -60,10 +61,40 @@ fn list_that_keeps_few_pairs() {
   check_end(edit heap, most_blocks: 512, live: 120_000)
 }
 
+// Returns how many collections it took. Nearly all the work of each is to visit the roots.
+fn run_with_many_roots(is_watched: Bool, removes_roots: Bool) -> Int {
+  var heap = Heap.new()
+  file = heap.declare(file_shape)
+  pair = heap.declare(pair_shape)
+  first = heap.allocate(file)
+  _ = heap.add_root(first)
+  if is_watched { heap.watch(first) }
+  for _ in 0..300 {
+    heap.watch(heap.allocate(file))
+    while heap.take_waiting() is not none {}
+  }
+
+  roots = List.filled_by(1_000_000, _ => heap.add_root(first))
+  if removes_roots {
+    for root in take roots { heap.remove_root(root) }
+  }
+
+  for _ in 0..20_000_000 { _ = heap.allocate(pair) }
+  check(heap.stats().watched == Int(is_watched))
+  heap.stats().collections
+}
+
+fn one_watch_among_many_roots(removes_roots: Bool) {
+  unwatched = run_with_many_roots(is_watched: false, removes_roots)
+  check(run_with_many_roots(is_watched: true, removes_roots) <= 2 * unwatched)
+}
+
 fn main() {
   cache_with_a_short_string()
   cache_with_a_long_string(Options { max_blocks: 2048 })
   cache_with_a_long_string(Options {})
   list_that_keeps_few_pairs()
+  one_watch_among_many_roots(removes_roots: true)
+  one_watch_among_many_roots(removes_roots: false)
   Console.print("all ran well")
 }
