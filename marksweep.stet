@@ -829,6 +829,9 @@ fn Heap.is_collection_due(self) -> Bool {
   // A program that watches nothing only has to if its survivors have been scattered.
   claim if result { @is_scattered or @watches.watch_list().size > 0 }
 
+  // Whatever makes it due, the program has allocated enough to pay for a visit to every root.
+  claim if result { @allocated_bytes() >= @roots.table_size() }
+
   if @is_scattered and @allocated_bytes() >= @scattered_batch { return true }
   @collects_early
     and @watches.watched_count() > 0
