@@ -1,7 +1,7 @@
 # Notes
 
 ## Open questions about the spec
-None.
+- Does rule 16 have to hold in a heap that can't grow? Every collection visits the whole table of roots, so a million roots in a heap limited to a few blocks are slow, even after they're removed. I took that as a limit, and README.md gives it.
 
 ## Rules that must always hold
 1. An object that my program can still reach keeps its address and contents, even when the marking stack overflows, and marking always finishes. All that a collection changes in any object is to clear weak references.
@@ -19,13 +19,14 @@ None.
 13. A program that never changes a layout gets the same answers, as quickly, as if it couldn't.
 14. An allocation that has room never fails or grows the heap.
 15. A program whose live data stays small runs in a small heap without collecting by hand, within the limits that README.md gives.
+16. The time spent collecting stays in proportion to what I allocate, however many roots I have or have had, and whether or not I watch anything, as long as my limit lets the heap grow.
 
 "Reachable" means by ordinary references alone, from a root, a waiting object or any reference given to the allocation under way.
 
 ## Other rules
 - `should_grow` is true if the last collection's survivors, with their overhead and the table of roots, came to more than half of the heap. That table counts as 8 bytes for each root that there has been at once. It's also true if an allocation that had no room forced that collection before a quarter of the heap had been allocated since the one before, counting overhead and the new object. Growing clears it, and it can stay true at the limit.
 - When an allocation finds no room, the heap grows if `should_grow` is true and its limit leaves room for the object. Otherwise it collects, and grows only if there's still no room.
-- An early collection comes at the start of an allocation, room or not, and the heap grows only if there's then no room. One is due when a batch of bytes, counting overhead, has been allocated since the last collection, by either of the next two rules.
+- An early collection comes at the start of an allocation, room or not, and the heap grows only if there's then no room. One is due when a batch of bytes, counting overhead, has been allocated since the last collection, by either of the next two rules. It also waits for 16 bytes for each root that there has been at once.
 - The heap counts as scattered, for good, once an allocation finds no room although half of the heap, and at least 16 blocks, is unused. Empty blocks at its end don't count as unused here. Its batch is then the largest of these, as of the last collection: three times the survivors and the table of roots, a quarter of the empty blocks, 1/32 of the heap, and 16 blocks.
 - Once the heap has grown when its last collection had queued an object, it collects early, for good. Then, if any object is watched and a quarter of the heap has been allocated since the last collection, counting overhead, an allocation collects first, room or not, and grows only if there's then no room. That's what keeps a program that drops watched objects, and takes them promptly, from growing the heap without end.
 - The heap grows by half, or by what the request needs if that's more, but not past its limit. It doesn't grow for a request that then wouldn't fit, and it never shrinks.

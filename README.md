@@ -75,6 +75,7 @@ The heap can't foresee what you'll keep, so this is where that stops helping:
 - It starts only after survivors have been scattered once, and the heap has to grow past those. If it's already at `max_blocks`, as when `initial_blocks` is as large or your data once filled it, requests can be refused until those survivors die.
 - Allow about six times your live objects and your largest request, plus 64 blocks. A tighter limit can refuse a request while little is live.
 - Each slot size that you use in a long phase of its own can hold blocks for three times all your live objects, or more. A cache of eight sizes, filled one size at a time, took about 40 times its live data.
+- Every collection visits as many roots as you've ever had at once. The heap grows to keep that cheap, to between 16 and 24 bytes for each. If `max_blocks` is too low for that, or your live objects nearly fill it, collecting takes most of the time.
 
 ## Limits
 - Only `allocate` grows the heap, up to `max_blocks`, and `should_grow` reports that it will. You can't grow it by hand.
@@ -110,6 +111,7 @@ The proofs stop at calls that return or fail, and don't show that a correct call
 ## What's only tested
 - How the bytes that aren't unswept divide into live, free and overhead, and the count that `stats` gives of stack overflows.
 - When the heap collects and when it grows instead, by how much, and `should_grow`. That includes that a cache or a list that keeps little runs in a small heap, that dropping watched objects doesn't make it grow without end, and that an object of over 4 GiB is refused without a collection. REVIEWS.md has two programs for which the heap chooses badly.
+- The time spent collecting stays in proportion to what you allocate.
 - An allocation sweeps at most one block.
 - A correct call doesn't panic, which includes that `set_layout` accepts every layout that fits.
 - Marking scans each object once, and changing a layout stays quick for an object of 4 GiB.

@@ -832,10 +832,12 @@ fn Heap.is_collection_due(self) -> Bool {
   // Whatever makes it due, the program has allocated enough to pay for a visit to every root.
   claim if result { @allocated_bytes() >= @roots.table_size() }
 
-  if @is_scattered and @allocated_bytes() >= @scattered_batch { return true }
-  @collects_early
-    and @watches.watched_count() > 0
-    and growth.is_batch_full(@allocated_bytes(), @space.memory.size)
+  is_batch_full = (@is_scattered and @allocated_bytes() >= @scattered_batch)
+    or (@collects_early
+      and @watches.watched_count() > 0
+      and growth.is_batch_full(@allocated_bytes(), @space.memory.size))
+
+  is_batch_full and growth.pays_for_roots(@allocated_bytes(), @roots.table_size())
 }
 
 // Returns the bytes that have been allocated since the last collection, with their overhead.

@@ -33,6 +33,10 @@ pub fn scattered_batch(traced: Size, empty_bytes: Size, heap_size: Size) -> Int 
 // rest.
 pub fn is_batch_full(allocated: Int, heap_size: Size) -> Bool { allocated >= heap_size / 4 }
 
+// Says whether enough has been allocated for an early collection to visit every root. A heap that
+// the roots make crowded fills up before that, and so it grows.
+pub fn pays_for_roots(allocated: Int, root_table: Int) -> Bool { allocated >= 2 * root_table }
+
 // Returns how many blocks to add for a request that's `missing` blocks short, or none if the limit
 // doesn't leave room for it.
 pub fn blocks_to_add(block_count: Size, missing: Size, limit: Size) -> Size? {

@@ -65,3 +65,16 @@ test "a heap collects early only once it has grown for queued objects, and while
   for _ in 193..768 { _ = heap.allocate(pair) }
   expect heap.stats().collections == 2 and heap.stats().size == 3 * block_size
 }
+
+test "an early collection waits for 16 bytes for each root" {
+  var heap = Heap.new(Options { initial_blocks: 2 })
+  pair = heap.declare(pair_shape)
+  for _ in 0..513 { heap.watch(heap.allocate(pair)) }
+  for _ in 0..200 { _ = heap.add_root(none) }
+
+  // A quarter of the heap is 192 pairs.
+  for _ in 1..200 { _ = heap.allocate(pair) }
+  expect heap.stats().collections == 1
+  _ = heap.allocate(pair)
+  expect heap.stats().collections == 2
+}

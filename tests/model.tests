@@ -149,7 +149,7 @@ fn World.is_collection_due(self, heap_size: Int) -> Bool {
     and 32 * batch >= @size_at_collection
 
   is_due_for_watches = @collects_early and not @watched.is_empty() and 4 * batch >= heap_size
-  is_due_for_scattering or is_due_for_watches
+  (is_due_for_scattering or is_due_for_watches) and batch >= 16 * @most_roots
 }
 
 // Says whether there's room, and if there isn't, notices whether that's for scattered survivors.
