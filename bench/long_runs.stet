@@ -89,6 +89,35 @@ fn one_watch_among_many_roots(removes_roots: Bool) {
   check(run_with_many_roots(is_watched: true, removes_roots) <= 2 * unwatched)
 }
 
+// Takes all the waiting files, and returns how many there were. Each has to be taken four times.
+fn retry_closes(edit heap: Heap) -> Int {
+  var takings = 0
+  while heap.take_waiting() is some(dead) {
+    takings += 1
+    heap.bytes(dead)[0] += 1
+    if heap.bytes(dead)[0] < 4 { heap.watch(dead) }
+  }
+
+  takings
+}
+
+fn files_that_are_watched_anew(count: Int) {
+  var heap = Heap.new(), takings = 0
+  file = heap.declare(file_shape)
+  for _ in 0..count {
+    heap.watch(heap.allocate(file))
+    takings += retry_closes(edit heap)
+  }
+
+  while heap.stats().watched > 0 {
+    heap.collect()
+    takings += retry_closes(edit heap)
+  }
+
+  check(takings == 4 * count)
+  check_end(edit heap, most_blocks: 64, live: 0)
+}
+
 fn main() {
   cache_with_a_short_string()
   cache_with_a_long_string(Options { max_blocks: 2048 })
@@ -96,5 +125,7 @@ fn main() {
   list_that_keeps_few_pairs()
   one_watch_among_many_roots(removes_roots: true)
   one_watch_among_many_roots(removes_roots: false)
+  files_that_are_watched_anew(1_000_000)
+  files_that_are_watched_anew(4_000_000)
   Console.print("all ran well")
 }
