@@ -1,6 +1,6 @@
 // A program that keeps dropping watched objects mustn't make the heap grow without end.
 
-import marksweep { Heap, Options, block_size }
+import marksweep { Heap, Options, Shape, block_size }
 import random
 import ./helpers { pair_shape, string_shape, take_all }
 
@@ -47,6 +47,31 @@ test "so do those of a program that collects until nothing waits" {
   }
 
   expect heap.stats().size == 2 * block_size
+}
+
+type Takings = Int where 1 <= it <= 30
+
+test "the heap levels off, though each object is handed back many times" (
+  seed: u32,
+  most_takings: Takings,
+  are_alike: Bool,
+) {
+  set_time_limit(120s)
+  var heap = Heap.new(), rng = random.new(seed)
+  file = heap.declare(Shape { references: 1, bytes: 1 })
+  string = heap.declare(string_shape)
+  length = rng.between(200, 2000)
+  for _ in 0..4_000_000 / length {
+    object = heap.allocate(file, [heap.allocate(string, length: length)])
+    heap.bytes(object)[0] = u8(if are_alike { most_takings } else { rng.between(1, most_takings) })
+    heap.watch(object)
+    for dead in take_all(edit heap) {
+      heap.bytes(dead)[0] -= 1
+      if heap.bytes(dead)[0] > 0 { heap.watch(dead) }
+    }
+  }
+
+  expect heap.stats().size <= 64 * block_size
 }
 
 test "a heap collects early only once it has grown for queued objects, and while any is watched" {
