@@ -28,7 +28,8 @@
 - When an allocation finds no room, the heap grows if `should_grow` is true and its limit leaves room for the object. Otherwise it collects, and grows only if there's still no room.
 - An early collection comes at the start of an allocation, room or not, and the heap grows only if there's then no room. One is due when a batch of bytes, counting overhead, has been allocated since the last collection, by either of the next two rules. It also waits for 16 bytes for each root that there has been at once.
 - The heap counts as scattered, for good, once an allocation finds no room although half of the heap, and at least 16 blocks, is unused. Empty blocks at its end don't count as unused here. Its batch is then the largest of these, as of the last collection: three times the survivors and the table of roots, a quarter of the empty blocks, 1/32 of the heap, and 16 blocks.
-- Once the heap has grown when its last collection had queued an object, it collects early, for good. Then, if any object is watched and a quarter of the heap has been allocated since the last collection, counting overhead, an allocation collects first, room or not, and grows only if there's then no room. That's what keeps a program that drops watched objects, and takes them promptly, from growing the heap without end.
+- Once the heap has grown, or refused a request, when its last collection had queued an object, it collects early whenever any object is watched. The batch is a share of the heap, but at least 2,048 bytes, and at least the live bytes that the last collection found reachable. The share starts at a quarter.
+- That share halves, for good and down to 1/64, each time that the heap grows or refuses again while dead objects are piling up. That's when two things exceed the live bytes that the last collection found reachable: those that it kept just for the objects that it queued, plus 8 for each, and its survivors with their overhead, less twice what had been allocated since the one before.
 - The heap grows by half, or by what the request needs if that's more, but not past its limit. It doesn't grow for a request that then wouldn't fit, and it never shrinks.
 - An object counts as live, and may be used, until a collection frees it. That includes a waiting object, and all that it reaches.
 - Weak and ordinary references count alike in deciding whether a layout fits an object, so changing its layout can turn one kind into the other. A collection goes by the layout that the object has then.

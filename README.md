@@ -61,7 +61,6 @@ A collection that finds a watched object unreachable ends the watch, and puts th
 - A taken object is an ordinary one again. Root it if you need it after the next `allocate`.
 - Watching an object that's watched or waiting changes nothing. `unwatch` also withdraws an object from the queue.
 - Take promptly, since `allocate` can fail while waiting objects hold the room. If it does, take them and ask again.
-- Once the heap has grown after queuing objects, it collects each time a quarter of it has been allocated, as long as any object is watched. Otherwise dead watched objects could fill it again and again, and it would never stop growing.
 
 ## Changing a layout
 `heap.set_layout(promise, forced)` changes an object's type in place, for every reference to it. A layout fits if, at the object's length, it gives as many references and bytes as the object has now. The shapes needn't be equal, but a layout without items fits only an object of length 0. One that doesn't fit panics.
@@ -69,12 +68,15 @@ A collection that finds a watched object unreachable ends the watch, and puts th
 - Weak and ordinary references count alike, and the new layout says which are which. One that has become weak reads as before until a collection finds its object unreachable, and one that has become ordinary keeps its object alive.
 
 ## When the heap collects
-At first the heap collects only when an allocation finds no room. But objects never move, so a few survivors among much garbage, as in a cache, can hold every block, and leave none for another size. Once a request finds no room in a heap that's mostly unused, the heap collects early from then on, which keeps new survivors together in its lowest blocks. NOTES.md has the exact rules.
+At first the heap collects only when an allocation finds no room. But objects never move, so a few survivors among much garbage, as in a cache, can hold every block, and leave none for another size. Once a request finds no room in a heap that's mostly unused, the heap collects early from then on, which keeps new survivors together in its lowest blocks.
+
+Dead watched objects could also fill the heap again and again. So once it has grown or refused a request after queuing some, it collects each time a quarter of it has been allocated, as long as any object is watched. If they still fill it, as they do when you watch taken objects anew, that share halves, down to 1/64. NOTES.md has the exact rules.
 
 The heap can't foresee what you'll keep, so this is where that stops helping:
-- It starts only after survivors have been scattered once, and the heap has to grow past those. If it's already at `max_blocks`, as when `initial_blocks` is as large or your data once filled it, requests can be refused until those survivors die.
+- For scattered survivors it starts only once that has happened, and the heap has to grow past those. If it's already at `max_blocks`, as when `initial_blocks` is as large or your data once filled it, requests can be refused until those survivors die.
 - Allow about six times your live objects and your largest request, plus 64 blocks. A tighter limit can refuse a request while little is live.
 - Each slot size that you use in a long phase of its own can hold blocks for three times all your live objects, or more. A cache of eight sizes, filled one size at a time, took about 40 times its live data.
+- A dead object holds its room for one more collection each time that it's handed back. The heap levels off if that's up to about 60 times for each, or fewer for large objects, and beyond that it can grow without end. Allow for your reachable data once more for each of those times. A large structure that you keep only by watching it anew is marked again for every share.
 - Every collection visits as many roots as you've ever had at once. The heap grows to keep that cheap, to between 16 and 24 bytes for each. If `max_blocks` is too low for that, or your live objects nearly fill it, collecting takes most of the time.
 
 ## Limits

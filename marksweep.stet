@@ -88,11 +88,13 @@ pub type Heap {
   // collects each time that it has allocated `scattered_batch` bytes.
   is_scattered: Bool = false,
   scattered_batch: Int = 0,
-  // The last collection queued an object.
-  has_just_queued: Bool = false,
-  // The heap has grown after such a collection. If it went on collecting only when it's full, dead
+  // The size of the fields of the objects that the last collection found reachable.
+  reachable_bytes: Int = 0,
+  last_queued: growth.Queued = :nothing,
+  // How much of the heap to allocate between collections while objects are watched. It's none until
+  // the heap has run short after queuing some. If it went on collecting only when it's full, dead
   // watched objects could fill it at any size, and it would have to grow each time.
-  collects_early: Bool = false,
+  watched_share: growth.Share? = none,
   // What the last collection found to be reachable.
   reached: ProofOnly<Bitmap> = proof_only(Bitmap.new()),
 }
@@ -531,12 +533,14 @@ fn Heap.collect_keeping(edit self, kept: [Ref?]) {
   claim never allocates
 
   proof @reachable_are_marked(kept)
+  allocated = @allocated_bytes()
   @space.unmark_all()
   var live = @space.mark((memory, edit marks) => {
     mark_all(edit @marker, @roots, kept, Objects { memory, shapes: @shapes }, edit marks)
   })
 
   live += @mark_waiting()
+  @reachable_bytes = live
 
   // Just the reachable objects are marked now. Those that join the queue are kept too, but only
   // after every weak reference and watch has seen them as unreachable.
@@ -557,7 +561,6 @@ fn Heap.collect_keeping(edit self, kept: [Ref?]) {
 
   waiting_before = @watches.waiting_count()
   @watches.queue_unmarked(@space.marks)
-  @has_just_queued = @watches.waiting_count() > waiting_before
   prove if is_ready { is_closed(view(@space, @shapes), @space.marks) }
   prove every address: Int {
     if is_ready and is_reached_from(view(@space, @shapes), @watches.queue(), address) {
@@ -585,6 +588,10 @@ fn Heap.collect_keeping(edit self, kept: [Ref?]) {
   @should_grow = growth.is_crowded(traced, @space.memory.size)
   @scattered_batch =
     growth.scattered_batch(traced, @space.empty_blocks * block_size, @space.memory.size)
+
+  // The headers count too, since the queued objects may have no fields.
+  queued = live - @reachable_bytes + (@watches.waiting_count() - waiting_before) * header_size
+  @last_queued = growth.judge_queue(queued, @reachable_bytes, @space.used_bytes(), allocated)
 }
 
 // Returns the size of the fields of the objects that it marked.
@@ -833,9 +840,9 @@ fn Heap.is_collection_due(self) -> Bool {
   claim if result { @allocated_bytes() >= @roots.table_size() }
 
   is_batch_full = (@is_scattered and @allocated_bytes() >= @scattered_batch)
-    or (@collects_early
+    or (@watched_share is some(share)
       and @watches.watched_count() > 0
-      and growth.is_batch_full(@allocated_bytes(), @space.memory.size))
+      and @allocated_bytes() >= growth.watched_batch(share, @reachable_bytes, @space.memory.size))
 
   is_batch_full and growth.pays_for_roots(@allocated_bytes(), @roots.table_size())
 }
@@ -875,7 +882,11 @@ fn Heap.collect_for(edit self, header: Header, size: Size, kept: [Ref?], is_earl
   if placed is some(address) { return address }
 
   spec refused = self
-  address = @grow_for(header, size) else fail OutOfMemory {}
+  address = @grow_for(header, size) else {
+    @watched_share = growth.next_share(@watched_share, @last_queued)
+    fail OutOfMemory {}
+  }
+
   proof if is_ready { @preserves_still(refused, old self, kept) }
   address
 }
@@ -897,7 +908,7 @@ fn Heap.grow_for(edit self, header: Header, size: Size) -> u32? {
 
   @grow(try growth.blocks_to_add(@space.block_count(), @space.missing_blocks(size), @max_blocks))
   @should_grow = false
-  if @has_just_queued { @collects_early = true }
+  @watched_share = growth.next_share(@watched_share, @last_queued)
   spec grown = self
   address = @place(header, size) else panic("the heap has grown by enough")
   proof if is_ready { @keeps_survivors(grown, old self) }

@@ -6,6 +6,13 @@ import ./sizes { block_size }
 // Survivors may spread over this much room before it's worth collecting early to prevent that.
 const harmless_spread = 16 * block_size
 
+// A part of the heap, as the number of times to halve it. A collection may have to trace the whole
+// heap, so there has to be a smallest part.
+pub type Share = Int where 2 <= it <= 6
+
+// How much a collection kept for the objects that it queued.
+pub type Queued = nothing | few_batches | many_batches
+
 // Says whether another collection would cost more than it's likely to free. `traced` is the size of
 // what the last one had to look at, which is the survivors and the table of roots.
 pub fn is_crowded(traced: Size, heap_size: Size) -> Bool { traced > heap_size / 2 }
@@ -28,10 +35,31 @@ pub fn scattered_batch(traced: Size, empty_bytes: Size, heap_size: Size) -> Int 
   max(worth_collecting, max(empty_bytes / 4, harmless_spread))
 }
 
-// Says whether a heap that collects early has allocated enough to do so. A dead watched object
-// holds its room until the second collection, so two such batches leave half of the heap for the
-// rest.
-pub fn is_batch_full(allocated: Int, heap_size: Size) -> Bool { allocated >= heap_size / 4 }
+// Returns how many bytes to allocate between collections while objects are watched. `reachable`
+// leaves out what the last one kept just for the objects that it queued, or else each batch would
+// make the next one larger.
+pub fn watched_batch(share: Share, reachable: Int, heap_size: Size) -> Int {
+  max(heap_size >> share, max(reachable, block_size / 2))
+}
+
+// Says what a collection's survivors show of the watched objects. `queued` is what it kept just for
+// those that it queued, and `allocated` is the batch that led up to it. `queued` and `reachable`
+// leave out overhead, so only `survivors` can be compared with that batch.
+pub fn judge_queue(queued: Int, reachable: Int, survivors: Int, allocated: Int) -> Queued {
+  if queued == 0 { return :nothing }
+  is_piling_up = queued > reachable and survivors > reachable + 2 * allocated
+  if is_piling_up { :many_batches } else { :few_batches }
+}
+
+// Returns the share for a heap that has had to grow, or to refuse a request.
+//
+// A dead watched object holds its room until the second collection, so batches of a quarter leave
+// half of the heap for the rest. But it holds it for one more each time that it's watched anew, and
+// then the batches have to be smaller.
+pub fn next_share(share: Share?, last_queued: Queued) -> Share? {
+  current = share else return if last_queued is :nothing { none } else { 2 }
+  if last_queued is :many_batches and current < 6 { current + 1 } else { current }
+}
 
 // Says whether enough has been allocated for an early collection to visit every root. A heap that
 // the roots make crowded fills up before that, and so it grows.

@@ -20,3 +20,26 @@ test scattered_batch {
   100, 327_680, 409_600    => 81_920
   30_000, 4096, 40_960_000 => 1_280_000
 }
+
+test watched_batch {
+  2, 100, 8192       => 2048
+  6, 100, 8192       => 2048
+  6, 100, 409_600    => 6400
+  6, 50_000, 409_600 => 50_000
+}
+
+test judge_queue {
+  0, 0, 0, 100       => :nothing
+  100, 99, 299, 100  => :few_batches
+  100, 100, 301, 100 => :few_batches
+  100, 99, 300, 100  => :many_batches
+}
+
+test next_share {
+  none, :nothing      => none
+  none, :few_batches  => 2
+  none, :many_batches => 2
+  2, :few_batches     => 2
+  2, :many_batches    => 3
+  6, :many_batches    => 6
+}

@@ -74,6 +74,33 @@ test "the heap levels off, though each object is handed back many times" (
   expect heap.stats().size <= 64 * block_size
 }
 
+test "a heap that can't grow stops refusing files that are watched anew" {
+  var heap = Heap.new(Options { initial_blocks: 16, max_blocks: 16 }), last_refusal = 0
+  file = heap.declare(Shape { bytes: 8 })
+  for turn in 0..50_000 {
+    heap.watch(heap.allocate(file)) catch _ { last_refusal = turn }
+    for dead in take_all(edit heap) {
+      heap.bytes(dead)[0] += 1
+      if heap.bytes(dead)[0] < 4 { heap.watch(dead) }
+    }
+  }
+
+  expect last_refusal < 5000
+}
+
+test "the heap levels off for a program that takes one object for each that it makes" {
+  set_time_limit(120s)
+  var heap = Heap.new(), rng = random.new(1)
+  string = heap.declare(string_shape)
+  longest = each(20, 3000)
+  for _ in 0..100_000 {
+    heap.watch(heap.allocate(string, length: rng.below(longest)))
+    _ = heap.take_waiting()
+  }
+
+  expect heap.stats().size <= 64 * block_size
+}
+
 test "a heap collects early only once it has grown for queued objects, and while any is watched" {
   var heap = Heap.new(Options { initial_blocks: 2 })
   pair = heap.declare(pair_shape)

@@ -60,8 +60,11 @@ type World {
   traced: Int = 0,
   size_at_collection: Int = 0,
   is_scattered: Bool = false,
-  has_just_queued: Bool = false,
-  collects_early: Bool = false,
+  reachable_bytes: Int = 0,
+  queued_bytes: Int = 0,
+  last_batch: Int = 0,
+  // How many batches the heap's size is split into for watched objects, or 0 if it isn't yet.
+  batches: Int = 0,
 }
 
 // Returns none or any object, even an unreachable one, which may be used until it's collected.
@@ -83,7 +86,7 @@ fn World.reached_from(self, starts: [Ref?]) -> Set<Ref> {
 
 fn World.forget_unreachable(edit self, kept: [Ref?]) {
   found = @reached_from(@root_targets + kept + @waiting)
-  @has_just_queued = @watched.any(object => not found.has(object))
+  queued = @watched.count(object => not found.has(object))
   for object in reverse @watched {
     if not found.has(object) { @waiting.push(object) }
   }
@@ -91,6 +94,8 @@ fn World.forget_unreachable(edit self, kept: [Ref?]) {
   @watched.retain(object => found.has(object))
   held = @reached_from(@waiting)
   @objects.retain((object, _) => found.has(object) or held.has(object))
+  @reachable_bytes = found.keys().sum(ref => @objects[ref].field_size())
+  @queued_bytes = 8 * queued + @objects.values().sum(it => it.field_size()) - @reachable_bytes
   for ref in @objects.keys() {
     edit object = @objects[ref]
     for edit target in object.references[object.ordinary..] {
@@ -131,6 +136,7 @@ fn World.has_room(self, slot_size: Int, heap_size: Int) -> Bool {
 }
 
 fn World.follow_collection(edit self, kept: [Ref?], heap_size: Int) {
+  @last_batch = @used_bytes(heap_size) - @used_after_collection
   @forget_unreachable(kept)
   @collections += 1
   @used_after_collection = @used_bytes(heap_size)
@@ -148,7 +154,11 @@ fn World.is_collection_due(self, heap_size: Int) -> Bool {
     and 4 * batch >= @empty_after_collection
     and 32 * batch >= @size_at_collection
 
-  is_due_for_watches = @collects_early and not @watched.is_empty() and 4 * batch >= heap_size
+  is_due_for_watches = not @watched.is_empty()
+    and @batches * batch >= heap_size
+    and batch >= @reachable_bytes
+    and batch >= 2048
+
   (is_due_for_scattering or is_due_for_watches) and batch >= 16 * @most_roots
 }
 
@@ -173,11 +183,17 @@ fn World.make_room(edit self, object: Object, kept: [Ref?], heap_size: Int) -> I
     @follow_collection(kept, heap_size)
     if not is_due and 4 * allocated < heap_size { @should_grow = true }
     if @finds_room(slot_size, heap_size) { return heap_size }
-    if not @has_room(slot_size, limit) { return none }
   }
 
+  if @batches == 0 and @queued_bytes > 0 {
+    @batches = 4
+  } else if @queued_bytes > @reachable_bytes
+      and @used_after_collection - @reachable_bytes > 2 * @last_batch {
+    @batches = min(2 * @batches, 64)
+  }
+
+  if not @has_room(slot_size, limit) { return none }
   @should_grow = false
-  @collects_early = @collects_early or @has_just_queued
   var grown = min((heap_size * 3 / 2).round_up(block), limit)
   while not @has_room(slot_size, grown) { grown += block }
   grown
