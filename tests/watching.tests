@@ -80,6 +80,27 @@ test "an allocation fails while a waiting object holds the room" {
   expect counts(heap) == (0, 0)
 }
 
+test "a request can be refused more than once before the waiting objects have let go" {
+  var heap = Heap.new(Options { initial_blocks: 2, max_blocks: 2 })
+  pair = heap.declare(pair_shape)
+  string = heap.declare(string_shape)
+  file = heap.allocate(heap.declare(Shape { bytes: 8 }))
+  writer = heap.allocate(pair, [file])
+  heap.watch(writer)
+  heap.collect()
+  heap.watch(file)
+  for dead in [writer, file] {
+    expect heap.allocate(string, length: 8184) fails OutOfMemory {}
+    expect heap.stats().waiting == 1 and take_all(edit heap) == [dead]
+  }
+
+  _ = heap.add_root(heap.allocate(string, length: 8184))
+  for _ in 0..2 {
+    expect heap.allocate(pair) fails OutOfMemory {}
+    expect heap.stats().waiting == 0
+  }
+}
+
 test "in later collections a waiting object counts as a root" {
   var heap = Heap.new()
   pair = heap.declare(pair_shape)
