@@ -1,7 +1,7 @@
 // Runs random programs on the heap and on a plain model of it, and checks the rules in NOTES.md.
 // The model uses only the package's public calls, and shares none of its code.
 
-import marksweep { Heap, Layout, Options, Ref, Root, Shape, Stats }
+import marksweep { Heap, Layout, Options, OutOfMemory, Ref, Root, Shape, Stats }
 import random
 
 const block = 4096
@@ -225,6 +225,16 @@ fn World.allocate(edit self) {
     expect expected_size is none
     expect not @has_room(object.slot_size(), @max_blocks * block)
     expect @heap.stats().size == before.size
+
+    // A refusal that leaves nothing waiting is final. A copy asks again, so the run isn't changed.
+    if @heap.stats().waiting == 0 {
+      var again = copy @heap
+      for _ in 0..2 {
+        expect again.allocate(object.layout, given, length) fails OutOfMemory {}
+        expect again.stats().waiting == 0
+      }
+    }
+
     return
   }
 
