@@ -20,6 +20,7 @@
 14. An allocation that has room never fails or grows the heap.
 15. A program whose live data stays small runs in a small heap without collecting by hand, within the limits that README.md gives.
 16. The time spent collecting stays in proportion to what I allocate, however many roots I have or have had, and whether or not I watch anything, as long as my limit lets the heap grow.
+17. If a refusal leaves nothing waiting, asking again at once is refused too.
 
 "Reachable" means by ordinary references alone, from a root, a waiting object or any reference given to the allocation under way.
 

@@ -60,7 +60,21 @@ A collection that finds a watched object unreachable ends the watch, and puts th
 - Objects of an earlier collection are taken first. Within one collection the latest watched comes first, so watch a file before its writer.
 - A taken object is an ordinary one again. Root it if you need it after the next `allocate`.
 - Watching an object that's watched or waiting changes nothing. `unwatch` also withdraws an object from the queue.
-- Take promptly, since `allocate` can fail while waiting objects hold the room. If it does, take them and ask again.
+- Take promptly, since `allocate` can fail while waiting objects hold the room.
+
+If it does fail, take them and ask again, **for as long as a refusal leaves something waiting.** One more try isn't always enough, since a waiting object may be all that kept a watched one reachable. A refusal that leaves nothing waiting is final, until your program changes something.
+```
+fn allocate_patiently(edit heap: Heap, layout: Layout, references: [Ref?], length: Size) -> Ref {
+  loop {
+    return heap.allocate(layout, references, length) catch refusal {
+      if heap.stats().waiting == 0 { fail refusal }
+      while heap.take_waiting() is some(dead) { close(heap, dead) }
+      continue
+    }
+  }
+}
+```
+If `close` allocates, root what's in `references` first. If it watches an object anew every time, the loop may never end, so limit its retries.
 
 ## Changing a layout
 `heap.set_layout(promise, forced)` changes an object's type in place, for every reference to it. A layout fits if, at the object's length, it gives as many references and bytes as the object has now. The shapes needn't be equal, but a layout without items fits only an object of length 0. One that doesn't fit panics.
@@ -114,12 +128,13 @@ The proofs stop at calls that return or fail, and don't show that a correct call
 - How the bytes that aren't unswept divide into live, free and overhead, and the count that `stats` gives of stack overflows.
 - When the heap collects and when it grows instead, by how much, and `should_grow`. That includes that a cache or a list that keeps little runs in a small heap, that dropping watched objects doesn't make it grow without end, and that an object of over 4 GiB is refused without a collection. REVIEWS.md has two programs for which the heap chooses badly.
 - The time spent collecting stays in proportion to what you allocate.
+- A refusal that leaves nothing waiting is final.
 - An allocation sweeps at most one block.
 - A correct call doesn't panic, which includes that `set_layout` accepts every layout that fits.
 - Marking scans each object once, and changing a layout stays quick for an object of 4 GiB.
 - Collecting, watching, unwatching and taking stay quick with a million objects watched.
 
-tests/model.tests runs random programs beside a plain model, with mark stacks of 0 to 4 entries, and checks the proved rules too. test/long_runs.sh makes tens of millions of objects in small heaps. test/largest.sh fills a heap of 4 GiB, and test/largest_watched.sh does so with weak references, and watches a million objects. test/largest_layouts.sh changes the layouts of objects that fill it. test/importer.sh builds the example above in a new project. slow/importer_with_claims.sh, which the gate doesn't run, proves a program that has a claim of its own and writes bytes in many ways.
+tests/model.tests runs random programs beside a plain model, with mark stacks of 0 to 4 entries, and checks the proved rules too. test/long_runs.sh makes tens of millions of objects in small heaps. test/largest.sh fills a heap of 4 GiB, and test/largest_watched.sh does so with weak references, and watches a million objects. test/largest_layouts.sh changes the layouts of objects that fill it. test/importer.sh builds the first example in a new project, and test/retry.sh runs the loop for a refusal. slow/importer_with_claims.sh, which the gate doesn't run, proves a program that has a claim of its own and writes bytes in many ways.
 
 ## What's checked at run time
 Each `Ref`, `Root`, index and length that you pass is checked, and one that this heap doesn't have panics. tests/misuse.tests tries those. Another heap's handle passes if it matches one of this heap's own.

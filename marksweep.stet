@@ -47,7 +47,8 @@ Ref is Equal
 // passed to `remove_root`. It can't be copied, so it can't be used after that.
 pub unique type Root { index: u32 }
 
-// There's no room for the object, even if the heap collects and then grows to `max_blocks`.
+// There's no room for the object, even if the heap collects and then grows to `max_blocks`. If any
+// objects are waiting, take them and ask again. If none is, it's final until something changes.
 pub data OutOfMemory {}
 
 OutOfMemory is Shown {
