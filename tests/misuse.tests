@@ -8,6 +8,7 @@ import ./helpers { pair_shape, record_shape, string_shape, table_shape }
 
 const dangling = "this Ref's object has been collected, or is in another heap"
 const foreign = "this Root is from another heap"
+const foreign_layout = "this Layout is from another heap"
 
 table Mistake        | message: Str {
   negative_index     | "the object has no reference at this index"
@@ -75,6 +76,44 @@ test "each mistake panics, and says what it was" {
   sim.allow_panics(1)
   expect tasks.isolated(() => make(mistake)) fails tasks.StopReport { .. }
   expect runtime.last_stop() is some(stop) and stop.message == mistake.message
+}
+
+type ForeignUse = allocate | set_layout | get_root | set_root | remove_root
+
+fn ForeignUse.message(self) -> Str {
+  if self is :allocate | :set_layout { foreign_layout } else { foreign }
+}
+
+// Gives a heap that has `own` layouts and roots the last of those of a heap that has `others`.
+fn use_foreign(use: ForeignUse, own: Size, others: Size) {
+  var heap = Heap.new(), other = Heap.new()
+  layouts = List.filled_by(own, _ => heap.declare(pair_shape))
+  object = if own > 0 { heap.allocate(layouts[0]) } else { none }
+  for _ in 0..own { _ = heap.add_root(object) }
+  for _ in 1..others {
+    _ = other.declare(pair_shape)
+    _ = other.add_root(none)
+  }
+
+  layout = other.declare(pair_shape)
+  root = other.add_root(none)
+  match use {
+    :allocate => _ = heap.allocate(layout)
+    :set_layout => heap.set_layout(object else heap.allocate(layout), layout)
+    :get_root => _ = heap.get_root(root)
+    :set_root => heap.set_root(root, object)
+    :remove_root => heap.remove_root(root)
+  }
+}
+
+fn expect_refusal(use: ForeignUse, own: Size, others: Size) {
+  sim.allow_panics(1)
+  expect tasks.isolated(() => use_foreign(use, own, others)) fails tasks.StopReport { .. }
+  expect runtime.last_stop() is some(stop) and stop.message == use.message()
+}
+
+test "a second layout or root panics in a heap that has one, and says that it's another heap's" {
+  expect_refusal(each(ForeignUse.all), own: 1, others: 2)
 }
 
 test "a layout that doesn't fit the object panics, and says so" {
