@@ -1,6 +1,6 @@
 // A caller's mistake has to panic before it can damage another object.
 
-import marksweep { Heap, Shape }
+import marksweep { Heap, Ref, Shape }
 import runtime
 import sim
 import tasks
@@ -33,12 +33,20 @@ table Mistake        | message: Str {
   foreign_root_gone  | foreign
 }
 
-fn make(mistake: Mistake) {
+// Returns another heap's Ref, whose address is past the end of a heap of one block.
+fn distant_ref() -> Ref {
+  var other = Heap.new()
+  string = other.declare(string_shape)
+  _ = other.add_root(other.allocate(string, length: 100_000))
+  other.allocate(string)
+}
+
+fn make(mistake: Mistake, is_distant: Bool) {
   var heap = Heap.new()
   pair = heap.declare(Shape { references: 2, bytes: 8 })
   object = heap.allocate(pair)
   root = heap.add_root(object)
-  collected = heap.allocate(pair)
+  collected = if is_distant { distant_ref() } else { heap.allocate(pair) }
   heap.collect()
 
   // This has the same index as a root that the heap no longer has.
@@ -73,8 +81,9 @@ fn make(mistake: Mistake) {
 
 test "each mistake panics, and says what it was" {
   mistake = each(Mistake.all)
+  is_distant = each(false, true)
   sim.allow_panics(1)
-  expect tasks.isolated(() => make(mistake)) fails tasks.StopReport { .. }
+  expect tasks.isolated(() => make(mistake, is_distant)) fails tasks.StopReport { .. }
   expect runtime.last_stop() is some(stop) and stop.message == mistake.message
 }
 
@@ -114,6 +123,12 @@ fn expect_refusal(use: ForeignUse, own: Size, others: Size) {
 
 test "a second layout or root panics in a heap that has one, and says that it's another heap's" {
   expect_refusal(each(ForeignUse.all), own: 1, others: 2)
+}
+
+type Few = Int where 0 <= it <= 300
+
+test "so does any that this heap doesn't have, in each call that takes one" (own: Few, more: Few) {
+  expect_refusal(each(ForeignUse.all), own, others: own + more + 1)
 }
 
 test "a layout that doesn't fit the object panics, and says so" {
