@@ -137,7 +137,7 @@ The proofs stop at calls that return or fail, and don't show that a correct call
 tests/model.tests runs random programs beside a plain model, with mark stacks of 0 to 4 entries, and checks the proved rules too. test/long_runs.sh makes tens of millions of objects in small heaps. test/largest.sh fills a heap of 4 GiB, and test/largest_watched.sh does so with weak references, and watches a million objects. test/largest_layouts.sh changes the layouts of objects that fill it. test/importer.sh builds the first example in a new project, and test/retry.sh runs the loop for a refusal. slow/importer_with_claims.sh, which the gate doesn't run, proves a program that has a claim of its own and writes bytes in many ways.
 
 ## What's checked at run time
-Each `Ref`, `Root`, index and length that you pass is checked, and one that this heap doesn't have panics. tests/misuse.tests tries those. Another heap's handle passes if it matches one of this heap's own.
+Each `Ref`, `Layout`, `Root`, index and length that you pass is checked, and one that this heap doesn't have panics, and says why. tests/misuse.tests tries those. Another heap's handle passes if it matches one of this heap's own.
 
 ## Speed
 These are rough times from one core of the development machine, by `stet build bench/main.stet -o tmp/bench && tmp/bench`.

@@ -215,7 +215,7 @@ pub fn Heap.allocate(edit self, layout: Layout, references: [Ref?] = [], length:
 
   claim terminates
 
-  shape = @shapes[layout.number]
+  shape = @shape(layout)
   if length > 0 and not shape.declared.has_items() {
     panic("this layout has no items, so it has no length")
   }
@@ -296,7 +296,7 @@ pub fn Heap.set_layout(edit self, object: Ref, layout: Layout) {
   claim if was_intact and layout == (old self).layout(object) { @keeps(old self, object.address) }
 
   length = @header(object).length
-  shape = @shapes[layout.number]
+  shape = @shape(layout)
   if not shape.fits(@fields(object), length) { panic("this layout doesn't fit the object") }
 
   objects.write_header(edit @space.memory, object.address, Header { layout: layout.number, length })
@@ -931,6 +931,10 @@ fn Heap.check(self, object: Ref) {
   if not @has(object) {
     panic("this Ref's object has been collected, or is in another heap")
   }
+}
+
+inline fn Heap.shape(self, layout: Layout) -> read SizedShape {
+  @shapes.get(layout.number) else panic("this Layout is from another heap")
 }
 
 fn Heap.address_of(self, target: Ref?) -> u32? {

@@ -30,21 +30,21 @@ pub fn Roots.add(edit self, target: u32?) -> u32 {
 pub fn Roots.get(self, index: u32) -> u32? {
   claim result == @target(index)
 
-  :held(target) = @entries[index] else panic(not_registered)
+  some(:held(target)) = @entries.get(index) else panic(not_registered)
   target
 }
 
 pub fn Roots.set(edit self, index: u32, target: u32?) {
   claim @is_held(index) and @has_set(old self, index, target)
 
-  if @entries[index] is not :held(_) { panic(not_registered) }
+  if @entries.get(index) is not some(:held(_)) { panic(not_registered) }
   @entries[index] = :held(target)
 }
 
 pub fn Roots.remove(edit self, index: u32) {
   claim @has_set(old self, index, none)
 
-  if @entries[index] is not :held(_) { panic(not_registered) }
+  if @entries.get(index) is not some(:held(_)) { panic(not_registered) }
   @entries[index] = :vacant(@first_vacant)
   @first_vacant = index
 }
