@@ -87,14 +87,14 @@ At first the heap collects only when an allocation finds no room. But objects ne
 Dead watched objects could also fill the heap again and again. So once it has grown or refused a request after queuing some, it collects each time a quarter of it has been allocated, as long as any object is watched. If they still fill it, as they do when you watch taken objects anew, that share halves, down to 1/64. NOTES.md has the exact rules.
 
 The heap can't foresee what you'll keep, so this is where that stops helping:
-- For scattered survivors it starts only once that has happened, and the heap has to grow past those. If it's already at `max_blocks`, as when `initial_blocks` is as large or your data once filled it, requests can be refused until those survivors die.
+- The heap notices scattered survivors only afterward, and has to grow past them once. If it's already at `max_blocks`, as when `initial_blocks` is as large or your data once filled it, requests can be refused until those survivors die.
 - Allow about six times your live objects and your largest request, plus 64 blocks. A tighter limit can refuse a request while little is live.
 - Each slot size that you use in a long phase of its own can hold blocks for three times all your live objects, or more. A cache of eight sizes, filled one size at a time, took about 40 times its live data.
-- A dead object holds its room for one more collection each time that it's handed back. The heap levels off if that's up to about 60 times for each, or fewer for large objects, and beyond that it can grow without end. Allow for your reachable data once more for each of those times. A large structure that you keep only by watching it anew is marked again for every share.
+- A dead object holds its room for one more collection each time that it's handed back. The heap levels off if that's up to about 60 times for each, or fewer for large objects, and beyond that it can grow without end. Allow for your reachable data once more for each of those times. A large structure that you keep only by watching it anew is marked again by each of those early collections.
 - Every collection visits as many roots as you've ever had at once. The heap grows to keep that cheap, to between 16 and 24 bytes for each. If `max_blocks` is too low for that, or your live objects nearly fill it, collecting takes most of the time.
 
 ## Limits
-- Only `allocate` grows the heap, up to `max_blocks`, and `should_grow` reports that it will. You can't grow it by hand.
+- Only `allocate` grows the heap, up to `max_blocks`, and `should_grow` reports that it will if it runs out of room before its next collection. You can't grow it by hand.
 - A block holds slots of one size until it's empty, so a heap that's limited to one block refuses a second size, however little of it is used. A block with no survivor counts as empty as soon as a collection ends, without being swept.
 - Overhead is headers, padding, and the end of a block that's too short for a slot. The side tables are outside the heap, so neither `stats` nor `max_blocks` counts them.
 - The mark stack is fixed, but the bitmap that takes its overflow grows with the heap, and is 1/64 of its size.
@@ -111,7 +111,7 @@ These hold for any shapes, any order of calls and any size of mark stack, includ
 - **A watched or waiting object is never freed,** until you take or unwatch it. A collection queues exactly the watched objects that are unreachable, and ends their watches. Objects are taken once each, in the order above, and `stats` counts them exactly. Watching, unwatching and taking change nothing else in the heap.
 - **Changing an object's layout keeps its address, length, bytes and references,** and changes no other object, root, watch or statistic. If `set_layout` returns, the layout did fit, the object has it, and its references are weak just where that layout says. Giving an object the layout that it already has changes nothing.
 - **A new object is blank** apart from the references that you gave, has the layout, length and size that you asked for, and overlaps no other. Its slot size is the smallest that holds it. No root or stored reference, weak or not, ever dangles.
-- **The heap grows only when no block, swept or not, could take the request,** and never past `max_blocks`. Only `allocate` grows it. If a block has room when you call, `allocate` doesn't fail or grow, and nor does it collect unless an object is watched or the heap has found its survivors scattered. Room is an unused slot of the object's slot size, or enough empty blocks in a row.
+- **The heap grows only when no block, swept or not, could take the request,** and never past `max_blocks`. Only `allocate` grows it. If a block has room when you call, `allocate` doesn't fail or grow, and nor does it collect unless an object is watched or the heap has noticed scattered survivors. When it notices them is only tested. Room is an unused slot of the object's slot size, or enough empty blocks in a row.
 - **`OutOfMemory` comes only when there's no room, even after collecting and with the heap grown to `max_blocks`.** Dead watched objects still hold their room after that collection. An object of over 4 GiB is always refused.
 - **Only `allocate` and `sweep_all` sweep,** and both end. An allocation sweeps only blocks of its own slot size.
 - **After `sweep_all`, live, free and overhead bytes add up to the heap's size.** At any other time they do with the unswept bytes, which are the unused slots of the blocks that are waiting.
@@ -126,9 +126,9 @@ The proofs stop at calls that return or fail, and don't show that a correct call
 
 ## What's only tested
 - How the bytes that aren't unswept divide into live, free and overhead, and the count that `stats` gives of stack overflows.
-- When the heap collects and when it grows instead, by how much, and `should_grow`. That includes that a cache or a list that keeps little runs in a small heap, that dropping watched objects doesn't make it grow without end, and that an object of over 4 GiB is refused without a collection. REVIEWS.md has two programs for which the heap chooses badly.
+- When the heap collects and when it grows instead, by how much, and `should_grow`. That includes that a cache or a list that keeps little runs in a small heap, that dropping watched objects doesn't make it grow without end, even if each is handed back 30 times, and that an object of over 4 GiB is refused without a collection.
 - The time spent collecting stays in proportion to what you allocate.
-- A refusal that leaves nothing waiting is final.
+- A refusal that leaves nothing waiting is final, until you change something.
 - An allocation sweeps at most one block.
 - A correct call doesn't panic, which includes that `set_layout` accepts every layout that fits.
 - Marking scans each object once, and changing a layout stays quick for an object of 4 GiB.

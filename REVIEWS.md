@@ -1,4 +1,5 @@
 # Reviews
+Bugs 1 to 3 have since been fixed, and so has the advice to "take them and ask again". test/long_runs.sh and test/retry.sh run programs like theirs.
 
 ## 2027-01-07, at 49dd10e
 One new bug, in programs that watch nothing. I looked mostly at long runs, the rules for growing, and ways of importing the package. The program hasn't changed since the review below, so its two bugs are still open.
