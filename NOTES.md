@@ -1,26 +1,21 @@
 # Notes
 
-## Open questions about the spec
-- Does rule 16 have to hold in a heap that can't grow? Every collection visits the whole table of roots, so a million roots in a heap limited to a few blocks are slow, even after they're removed. I took that as a limit, and README.md gives it.
-
 ## Rules that must always hold
-1. An object that my program can still reach keeps its address and contents, even when the marking stack overflows, and marking always finishes. All that a collection changes in any object is to clear weak references.
+1. An object that my program can still reach keeps its address and contents, even when the marking stack overflows. All that a collection changes in any object is to clear weak references.
 2. Whatever my program can't reach is given back by the next collection, cycles included, unless a watched or waiting object reaches it.
-3. The heap never grows while an unswept block could satisfy my request, and never past my limit.
+3. An allocation that has room, even in an unswept block, never fails or grows the heap. The heap never grows past my limit.
 4. A block is swept only when I allocate its size, or ask for a full sweep.
 5. After a full sweep, live, free and overhead bytes add up to the heap's size.
-6. Collecting takes linear time and no extra memory, whatever the shape of my data and the size of the mark stack.
+6. A collection always finishes, in linear time and with no extra memory, whatever the shape of my data and the size of the mark stack.
 7. A new object is blank, and overlaps no other.
 8. However my program uses the heap, it has nothing to prove about that, even if it has claims of its own.
 9. A weak reference gives the very object that I stored, or none, and a collection never clears it while that object is reachable. The first collection that finds the object unreachable does clear it.
 10. Unless I unwatch it, a watched object is never freed before I've taken it, whole. It's queued once for each watch, by the first collection that finds it unreachable and no earlier.
-11. Watching, unwatching and taking never collect, sweep or grow the heap.
-12. Changing an object's layout keeps its address, length, bytes and references, and changes no other object, no watch and no statistic. It never collects, sweeps or grows the heap.
-13. A program that never changes a layout gets the same answers, as quickly, as if it couldn't.
-14. An allocation that has room never fails or grows the heap.
-15. A program whose live data stays small runs in a small heap without collecting by hand, within the limits that README.md gives.
-16. The time spent collecting stays in proportion to what I allocate, however many roots I have or have had, and whether or not I watch anything, as long as my limit lets the heap grow.
-17. If a refusal leaves nothing waiting, asking again at once is refused too.
+11. Watching, unwatching, taking and changing a layout never collect, sweep or grow the heap.
+12. Changing an object's layout keeps its address, length, bytes and references, and changes no other object, no watch and no statistic.
+13. A program whose live data stays small runs in a small heap without collecting by hand, within the limits that README.md gives.
+14. The time spent collecting stays in proportion to what I allocate, however many roots I have or have had, and whether or not I watch anything, as long as my limit lets the heap grow.
+15. If a refusal leaves nothing waiting, asking again at once is refused too.
 
 "Reachable" means by ordinary references alone, from a root, a waiting object or any reference given to the allocation under way.
 
@@ -33,6 +28,5 @@
 - That share halves, for good and down to 1/64, each time that the heap grows or refuses again while dead objects are piling up. That's when two things exceed the live bytes that the last collection found reachable: those that it kept just for the objects that it queued, plus 8 for each, and its survivors with their overhead, less twice what had been allocated since the one before.
 - The heap grows by half, or by what the request needs if that's more, but not past its limit. It doesn't grow for a request that then wouldn't fit, and it never shrinks.
 - An object counts as live, and may be used, until a collection frees it. That includes a waiting object, and all that it reaches.
-- Weak and ordinary references count alike in deciding whether a layout fits an object, so changing its layout can turn one kind into the other. A collection goes by the layout that the object has then.
 - A large object needs its blocks in a row, so it can be refused while that many empty blocks are scattered.
 - These are a caller's mistakes, and panic: an index outside an object's references, more initial references than it has, a length for a layout without items, and `initial_blocks` above `max_blocks`.
