@@ -1,4 +1,5 @@
 import marksweep { Heap, Layout, Options, Ref, Shape, Usage }
+import ./helpers { file_shape, pair_shape }
 
 // With its header, each of these fills a slot: 256 cells make a block, and so do 4 pages.
 const cell_shape = Shape { references: 1, bytes: 4 }
@@ -137,4 +138,15 @@ test "stack overflows are counted over all roots and collections" {
     heap.collect()
     expect heap.stats().stack_overflows == 3 * round
   }
+}
+
+test "a collected object's Ref refers to the next object that takes its address" {
+  var heap = Heap.new()
+  pair = heap.allocate(heap.declare(pair_shape))
+  heap.collect()
+  expect not heap.has(pair)
+
+  file = heap.declare(file_shape)
+  expect heap.allocate(file) == pair
+  expect heap.has(pair) and heap.layout(pair) == file
 }

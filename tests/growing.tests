@@ -115,3 +115,12 @@ test "a heap should grow if it has to collect before a quarter of it has been al
   expect heap.stats().collections == 2 and heap.stats().size == 4 * block_size
   expect heap.stats().should_grow == (shortfall == 1)
 }
+
+test "roots that have been removed still count toward growing" {
+  var heap = Heap.new()
+  count = each(256, 257)
+  roots = List.filled_by(count, _ => heap.add_root(none))
+  for root in take roots { heap.remove_root(root) }
+  heap.collect()
+  expect heap.stats().should_grow == (count == 257) and heap.stats().bytes.live == 0
+}

@@ -2,6 +2,7 @@ import marksweep { Heap, Layout, Ref, Shape }
 
 pub const pair_shape = Shape { references: 2 }
 pub const string_shape = Shape { bytes_per_item: 1 }
+pub const file_shape = Shape { bytes: 8 }
 pub const box_shape = Shape { weak_references: 1 }
 pub const record_shape = Shape { references: 2, references_per_item: 1 }
 pub const table_shape = Shape { references_per_item: 2 }

@@ -1,6 +1,6 @@
 // A caller's mistake has to panic before it can damage another object.
 
-import marksweep { Heap, Ref, Shape }
+import marksweep { Heap, Options, Ref, Shape }
 import runtime
 import sim
 import tasks
@@ -153,4 +153,11 @@ test "a layout that doesn't fit the object panics, and says so" {
   }) fails tasks.StopReport { .. }
 
   expect runtime.last_stop() is some(stop) and stop.message == "this layout doesn't fit the object"
+}
+
+test "options with more initial blocks than their limit panic" {
+  (initial_blocks, max_blocks) = each((2, 1), (1, 0))
+  sim.allow_panics(1)
+  expect tasks.isolated(() => Options { initial_blocks, max_blocks }) fails tasks.StopReport { .. }
+  expect runtime.last_stop() is some(stop) and stop.kind == "Where"
 }

@@ -86,3 +86,16 @@ test "growing for a large object doesn't make a heap collect early" {
   for blocks in [100, 200] { _ = heap.allocate(string, length: blocks * block_size - 8) }
   expect bytes_between_collections(edit heap) == 201 * block_size - 16
 }
+
+test "a scattered heap's early collection waits for 16 bytes for each root" {
+  var heap = grown_past_survivors(blocks: 17, survivors_per_block: 1)
+  expect heap.stats().size == 26 * block_size and heap.stats().collections == 1
+
+  heap.collect()
+  for _ in 1..5000 { _ = heap.add_root(none) }
+  pair = heap.declare(pair_shape)
+  for _ in 0..5000 { _ = heap.allocate(pair) }
+  expect heap.stats().collections == 2
+  _ = heap.allocate(pair)
+  expect heap.stats().collections == 3 and heap.stats().size == 26 * block_size
+}
