@@ -91,7 +91,7 @@ pub type Heap {
   scattered_batch: Int = 0,
   // The size of the fields of the objects that the last collection found reachable.
   reachable_bytes: Int = 0,
-  last_queued: growth.Queued = :nothing,
+  dead_objects: growth.DeadObjects = :none_queued,
   // How much of the heap to allocate between collections while objects are watched. It's none until
   // the heap has run short after queuing some. If it went on collecting only when it's full, dead
   // watched objects could fill it at any size, and it would have to grow each time.
@@ -585,14 +585,14 @@ fn Heap.collect_keeping(edit self, kept: [Ref?]) {
   @weak_holders.intersect(@space.marks)
   @collections += 1
   @used_after_collection = @space.used_bytes()
-  traced = @space.used_bytes() + @roots.table_size()
+  traced = @space.used_bytes() + growth.root_table_size(@roots.index_limit())
   @should_grow = growth.is_crowded(traced, @space.memory.size)
   @scattered_batch =
     growth.scattered_batch(traced, @space.empty_blocks * block_size, @space.memory.size)
 
   // The headers count too, since the queued objects may have no fields.
   queued = live - @reachable_bytes + (@watches.waiting_count() - waiting_before) * header_size
-  @last_queued = growth.judge_queue(queued, @reachable_bytes, @space.used_bytes(), allocated)
+  @dead_objects = growth.judge_dead(queued, @reachable_bytes, @space.used_bytes(), allocated)
 }
 
 // Returns the size of the fields of the objects that it marked.
@@ -838,14 +838,16 @@ fn Heap.is_collection_due(self) -> Bool {
   claim if result { @is_scattered or @watches.watch_list().size > 0 }
 
   // Whatever makes it due, the program has allocated enough to pay for a visit to every root.
-  claim if result { @allocated_bytes() >= @roots.table_size() }
+  claim if result {
+    @allocated_bytes() >= growth.root_table_size(@roots.index_limit())
+  }
 
   is_batch_full = (@is_scattered and @allocated_bytes() >= @scattered_batch)
     or (@watched_share is some(share)
       and @watches.watched_count() > 0
       and @allocated_bytes() >= growth.watched_batch(share, @reachable_bytes, @space.memory.size))
 
-  is_batch_full and growth.pays_for_roots(@allocated_bytes(), @roots.table_size())
+  is_batch_full and growth.pays_for_roots(@allocated_bytes(), @roots.index_limit())
 }
 
 // Returns the bytes that have been allocated since the last collection, with their overhead.
@@ -874,7 +876,7 @@ fn Heap.collect_for(edit self, header: Header, size: Size, kept: [Ref?], is_earl
   proof @reachable_are_marked(kept)
   allocated = @allocated_bytes() + size
   @collect_keeping(kept)
-  if not is_early and growth.is_fragmented(allocated, @space.memory.size) { @should_grow = true }
+  if not is_early and growth.ran_out_too_soon(allocated, @space.memory.size) { @should_grow = true }
   proof if is_ready and (old @space).has_room(size) { @space.keeps_room(old @space, size) }
 
   spec collected = self
@@ -884,7 +886,7 @@ fn Heap.collect_for(edit self, header: Header, size: Size, kept: [Ref?], is_earl
 
   spec refused = self
   address = @grow_for(header, size) else {
-    @watched_share = growth.next_share(@watched_share, @last_queued)
+    @watched_share = growth.next_share(@watched_share, @dead_objects)
     fail OutOfMemory {}
   }
 
@@ -909,7 +911,7 @@ fn Heap.grow_for(edit self, header: Header, size: Size) -> u32? {
 
   @grow(try growth.blocks_to_add(@space.block_count(), @space.missing_blocks(size), @max_blocks))
   @should_grow = false
-  @watched_share = growth.next_share(@watched_share, @last_queued)
+  @watched_share = growth.next_share(@watched_share, @dead_objects)
   spec grown = self
   address = @place(header, size) else panic("the heap has grown by enough")
   proof if is_ready { @keeps_survivors(grown, old self) }

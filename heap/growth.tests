@@ -22,24 +22,29 @@ test scattered_batch {
 }
 
 test watched_batch {
-  2, 100, 8192       => 2048
-  6, 100, 8192       => 2048
-  6, 100, 409_600    => 6400
-  6, 50_000, 409_600 => 50_000
+  :quarter, 100, 8192            => 2048
+  :sixty_fourth, 100, 8192       => 2048
+  :sixty_fourth, 100, 409_600    => 6400
+  :sixty_fourth, 50_000, 409_600 => 50_000
 }
 
-test judge_queue {
-  0, 0, 0, 100       => :nothing
-  100, 99, 299, 100  => :few_batches
-  100, 100, 301, 100 => :few_batches
-  100, 99, 300, 100  => :many_batches
+test judge_dead {
+  0, 0, 0, 100       => :none_queued
+  100, 99, 299, 100  => :not_piling_up
+  100, 100, 301, 100 => :not_piling_up
+  100, 99, 300, 100  => :piling_up
 }
 
 test next_share {
-  none, :nothing      => none
-  none, :few_batches  => 2
-  none, :many_batches => 2
-  2, :few_batches     => 2
-  2, :many_batches    => 3
-  6, :many_batches    => 6
+  none, :none_queued        => none
+  none, :not_piling_up      => :quarter
+  none, :piling_up          => :quarter
+  :quarter, :not_piling_up  => :quarter
+  :quarter, :piling_up      => :eighth
+  :sixty_fourth, :piling_up => :sixty_fourth
+}
+
+test "each share is half of the one before, down to 1/64" {
+  expect Share.all.map(share => 64 >> share.halvings) == [16, 8, 4, 2, 1]
+  expect Share.all.map(share => 64 >> share.next.halvings) == [8, 4, 2, 1, 1]
 }

@@ -9,9 +9,6 @@ const not_registered = "this Root is from another heap"
 
 pub fn Roots.new() -> Roots { Roots {} }
 
-// Returns roughly how many bytes a visit to every root reads.
-pub fn Roots.table_size(self) -> Int { @entries.size * 8 }
-
 // Adds a root, and returns its index.
 pub fn Roots.add(edit self, target: u32?) -> u32 {
   claim not (old self).is_held(result) and @is_held(result) and @has_set(old self, result, target)
@@ -49,7 +46,7 @@ pub fn Roots.remove(edit self, index: u32) {
   @first_vacant = index
 }
 
-// Every root's index is below this.
+// Every root's index is below this, which is the most roots that there have been at once.
 pub fn Roots.index_limit(self) -> Size { @entries.size }
 
 // Returns the object that an entry keeps alive, if there is one.
