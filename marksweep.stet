@@ -7,7 +7,7 @@ part heap/promises
 
 import ./heap/bitmap { Bitmap }
 import ./heap/graph { is_closed, reaches }
-import ./heap/growth
+import ./heap/growth { Findings, Pacer }
 import ./heap/integrity { holds_objects, view }
 import ./heap/marker { Marker }
 import ./heap/objects { Header, Objects, SizedShape, header_size, word_at }
@@ -82,20 +82,8 @@ pub type Heap {
   watches: Watches = Watches.new(),
   // The objects that have weak references. This takes no memory until there's been one.
   weak_holders: Bitmap = Bitmap.new(),
-  should_grow: Bool = false,
-  used_after_collection: Size = 0,
+  pacer: Pacer = Pacer.new(),
   collections: Size = 0,
-  // A request has found no room although most of the heap was unused. From then on the heap
-  // collects each time that it has allocated `scattered_batch` bytes.
-  is_scattered: Bool = false,
-  scattered_batch: Int = 0,
-  // The size of the fields of the objects that the last collection found reachable.
-  reachable_bytes: Int = 0,
-  dead_objects: growth.DeadObjects = :none_queued,
-  // How much of the heap to allocate between collections while objects are watched. It's none until
-  // the heap has run short after queuing some. If it went on collecting only when it's full, dead
-  // watched objects could fill it at any size, and it would have to grow each time.
-  watched_share: growth.Share? = none,
   // What the last collection found to be reachable.
   reached: ProofOnly<Bitmap> = proof_only(Bitmap.new()),
 }
@@ -507,7 +495,7 @@ pub fn Heap.stats(self) -> Stats {
     bytes: @space.usage,
     empty_blocks: @space.empty_blocks,
     unswept_blocks: @space.unswept_blocks,
-    should_grow: @should_grow,
+    should_grow: @pacer.should_grow,
     collections: @collections,
     stack_overflows: @marker.overflows,
     watched: @watches.watched_count(),
@@ -534,14 +522,13 @@ fn Heap.collect_keeping(edit self, kept: [Ref?]) {
   claim never allocates
 
   proof @reachable_are_marked(kept)
-  allocated = @allocated_bytes()
+  used_before = @space.used_bytes()
   @space.unmark_all()
-  var live = @space.mark((memory, edit marks) => {
+  var reachable = @space.mark((memory, edit marks) => {
     mark_all(edit @marker, @roots, kept, Objects { memory, shapes: @shapes }, edit marks)
   })
 
-  live += @mark_waiting()
-  @reachable_bytes = live
+  reachable += @mark_waiting()
 
   // Just the reachable objects are marked now. Those that join the queue are kept too, but only
   // after every weak reference and watch has seen them as unreachable.
@@ -569,7 +556,7 @@ fn Heap.collect_keeping(edit self, kept: [Ref?]) {
     }
   }
 
-  live += @mark_waiting()
+  held = @mark_waiting()
   proof if is_ready { graph.all_stay_inside(view(old @space, @shapes), @reached) }
   prove every address: Int {
     if is_ready {
@@ -577,22 +564,17 @@ fn Heap.collect_keeping(edit self, kept: [Ref?]) {
     }
   }
 
-  @space.classify_all(live)
+  @space.classify_all(reachable + held)
   proof if is_ready {
     integrity.survivors_are_whole(old @space, @space, @shapes, @reached)
   }
 
   @weak_holders.intersect(@space.marks)
   @collections += 1
-  @used_after_collection = @space.used_bytes()
-  traced = @space.used_bytes() + growth.root_table_size(@roots.index_limit())
-  @should_grow = growth.is_crowded(traced, @space.memory.size)
-  @scattered_batch =
-    growth.scattered_batch(traced, @space.empty_blocks * block_size, @space.memory.size)
 
   // The headers count too, since the queued objects may have no fields.
-  queued = live - @reachable_bytes + (@watches.waiting_count() - waiting_before) * header_size
-  @dead_objects = growth.judge_dead(queued, @reachable_bytes, @space.used_bytes(), allocated)
+  queued = held + (@watches.waiting_count() - waiting_before) * header_size
+  @pacer.note_collection(@space, @roots.index_limit(), Findings { used_before, reachable, queued })
 }
 
 // Returns the size of the fields of the objects that it marked.
@@ -757,6 +739,7 @@ inline fn Heap.make_blank(edit self, header: Header, size: Size, kept: [Ref?]) -
   proof @reachable_are_marked(kept)
   if @is_collection_due() { return @collect_for(header, size, kept, is_early: true) }
   if @place(header, size) is some(address) { return address }
+  @pacer.note_no_room(@space, size)
 
   spec swept = self
   proof if is_ready {
@@ -794,7 +777,6 @@ inline fn Heap.place(edit self, header: Header, size: Size) -> u32? {
 
   address = @space.allocate(size, header_size) else {
     proof if is_ready { integrity.spared_objects(old @space, @space, @shapes) }
-    if growth.is_scattered(@space.stranded_bytes(size), @space.memory.size) { @is_scattered = true }
     return none
   }
 
@@ -828,30 +810,22 @@ fn Heap.make_room(edit self, header: Header, size: Size, kept: [Ref?]) -> u32 fa
   }
 
   proof @reachable_are_marked(kept)
-  if @should_grow and @grow_for(header, size) is some(address) { return address }
+  if @pacer.should_grow and @grow_for(header, size) is some(address) { return address }
   @collect_for(header, size, kept, is_early: false)
 }
 
 // Says whether an allocation should collect, even if there's room for it.
 fn Heap.is_collection_due(self) -> Bool {
   // A program that watches nothing only has to if its survivors have been scattered.
-  claim if result { @is_scattered or @watches.watch_list().size > 0 }
+  claim if result { @pacer.is_scattered or @watches.watch_list().size > 0 }
 
   // Whatever makes it due, the program has allocated enough to pay for a visit to every root.
   claim if result {
-    @allocated_bytes() >= growth.root_table_size(@roots.index_limit())
+    @pacer.allocated_bytes(@space) >= growth.root_table_size(@roots.index_limit())
   }
 
-  is_batch_full = (@is_scattered and @allocated_bytes() >= @scattered_batch)
-    or (@watched_share is some(share)
-      and @watches.watched_count() > 0
-      and @allocated_bytes() >= growth.watched_batch(share, @reachable_bytes, @space.memory.size))
-
-  is_batch_full and growth.pays_for_roots(@allocated_bytes(), @roots.index_limit())
+  @pacer.is_collection_due(@space, @roots.index_limit(), @watches.watched_count())
 }
-
-// Returns the bytes that have been allocated since the last collection, with their overhead.
-fn Heap.allocated_bytes(self) -> Int { @space.used_bytes() - @used_after_collection }
 
 // Collects and then allocates, growing the heap if there's still no room.
 fn Heap.collect_for(edit self, header: Header, size: Size, kept: [Ref?], is_early: Bool) -> u32
@@ -874,19 +848,19 @@ fn Heap.collect_for(edit self, header: Header, size: Size, kept: [Ref?], is_earl
   }
 
   proof @reachable_are_marked(kept)
-  allocated = @allocated_bytes() + size
   @collect_keeping(kept)
-  if not is_early and growth.ran_out_too_soon(allocated, @space.memory.size) { @should_grow = true }
+  if not is_early { @pacer.note_forced(@space, size) }
   proof if is_ready and (old @space).has_room(size) { @space.keeps_room(old @space, size) }
 
   spec collected = self
   placed = @place(header, size)
   proof if is_ready { @preserves_still(collected, old self, kept) }
   if placed is some(address) { return address }
+  @pacer.note_no_room(@space, size)
 
   spec refused = self
   address = @grow_for(header, size) else {
-    @watched_share = growth.next_share(@watched_share, @dead_objects)
+    @pacer.note_shortage(@space)
     fail OutOfMemory {}
   }
 
@@ -910,8 +884,7 @@ fn Heap.grow_for(edit self, header: Header, size: Size) -> u32? {
   }
 
   @grow(try growth.blocks_to_add(@space.block_count(), @space.missing_blocks(size), @max_blocks))
-  @should_grow = false
-  @watched_share = growth.next_share(@watched_share, @dead_objects)
+  @pacer.note_growth(@space)
   spec grown = self
   address = @place(header, size) else panic("the heap has grown by enough")
   proof if is_ready { @keeps_survivors(grown, old self) }

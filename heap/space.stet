@@ -107,13 +107,6 @@ pub fn Space.missing_blocks(self, size: Size) -> Size {
   count - (last.size - last_used - 1)
 }
 
-// Returns the unused bytes that are of no help to a request that has found no room. That's all of
-// them but the empty blocks at the end, which the heap can add to.
-pub fn Space.stranded_bytes(self, size: Size) -> Int {
-  empty_at_end = size.ceil_div(block_size) - @missing_blocks(size)
-  @memory.size - @used_bytes() - empty_at_end * block_size
-}
-
 // Returns the address of `size` bytes of zeros, or none if there's no room. The first
 // `header_size` of them count as overhead.
 pub inline fn Space.allocate(edit self, size: Size, header_size: Size) -> u32? {
