@@ -289,8 +289,7 @@ pub fn Heap.set_layout(edit self, object: Ref, layout: Layout) {
 
   objects.write_header(edit @space.memory, object.address, Header { layout: layout.number, length })
   if shape.has_weak_references {
-    @weak_holders.cover(@space.block_count())
-    @weak_holders.add(object.address)
+    @add_weak_holder(object.address)
   } else if @weak_holders.has(object.address) {
     @weak_holders.remove(object.address)
   }
@@ -501,6 +500,12 @@ pub fn Heap.stats(self) -> Stats {
     watched: @watches.watched_count(),
     waiting: @watches.waiting_count(),
   }
+}
+
+// Lists an object as having weak references. The list covers the heap only once it has to.
+inline fn Heap.add_weak_holder(edit self, address: u32) {
+  @weak_holders.cover(@space.block_count())
+  @weak_holders.add(address)
 }
 
 // Every Ref from the program passes through here. If a dangling one were stored or written through,

@@ -126,10 +126,7 @@ inline fn Heap.place(edit self, header: Header, size: Size) -> u32? {
 
   spec given = @space
   objects.write_header(edit @space.memory, address, header)
-  if @shapes[header.layout].has_weak_references {
-    @weak_holders.cover(@space.block_count())
-    @weak_holders.add(address)
-  }
+  if @shapes[header.layout].has_weak_references { @add_weak_holder(address) }
 
   proof if is_ready {
     integrity.header_written(old @space, given, @space, @shapes, address, size)
