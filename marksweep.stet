@@ -219,7 +219,7 @@ pub fn Heap.allocate(edit self, layout: Layout, references: [Ref?] = [], length:
   }
 
   header = Header { layout: layout.number, length: u32(length) }
-  address = @make_blank(header, size, references)
+  address = @place_or_make_room(header, size, references) else fail OutOfMemory {}
   spec blank = self
   @write_references(address, references)
   proof if was_intact {

@@ -158,6 +158,28 @@ spec fn Heap.is_request(self, header: Header, size: Int, kept: [Ref?]) -> Bool {
   @is_intact() and @is_size_of(header, size) and @holds_all(kept)
 }
 
+// A request has got a new blank object at `answer`, or none if there was no way to make room.
+spec fn Heap.has_answered(
+  self,
+  before: Heap,
+  header: Header,
+  size: Int,
+  kept: [Ref?],
+  answer: u32?,
+) -> Bool {
+  @is_intact()
+    and @holds_all(kept)
+    and @preserves(before, kept)
+    // If there was room, it neither refused nor grew.
+    and (not before.space.has_room(size)
+      or (answer is not none and @space.memory.size == before.space.memory.size))
+    and if answer is some(address) {
+      @is_blank(address, header) and not before.is_retained(address, kept)
+    } else {
+      not @can_fit(size) and @has_no_garbage(before, kept)
+    }
+}
+
 // The space has no room for an object with this header, which takes `size` bytes.
 spec fn Heap.has_refused(self, header: Header, size: Int) -> Bool {
   @is_intact() and @is_size_of(header, size) and @space.is_full_for(size)
