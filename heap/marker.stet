@@ -7,7 +7,7 @@
 import ./backlog { Backlog }
 import ./bitmap { Bitmap }
 import ./graph { is_closed, is_scanned, reaches }
-import ./objects { Objects, reference_size, word_at }
+import ./objects { Objects, header_size, reference_size, word_at }
 import ./sizes { granule_size }
 
 // How many objects are fetched ahead of the one being scanned. It has to be a power of two.
@@ -67,10 +67,11 @@ pub fn Marker.mark(edit self, root: u32, heap: Objects, edit marks: Bitmap) -> I
 
     spec left = work.size() + marks.zeros()
     source = ring[scanned & (ring_size - 1)]
-    fields = heap.traced_fields(source)
+    start = Int(source) + header_size
+    weak_start = heap.weak_start(source)
     scanned += 1
-    live_bytes += fields.size()
-    for at in fields.start..fields.middle by reference_size {
+    live_bytes += heap.end(source) - start
+    for at in start..weak_start by reference_size {
       spec rest = @work(ring, scanned, entered, depth)
 
       invariant 0 <= depth <= @stack.size

@@ -90,8 +90,8 @@ pub fn write_header(edit memory: [u8], address: u32, header: Header) {
   memory.store_le64(address, (u64(header.length) << 32) | header.layout)
 }
 
-// Says where an object's fields are. Its references are at start..middle, and its bytes at
-// middle..end.
+// Says where an object's fields are. Its references of both kinds are at start..middle, and its
+// bytes at middle..end.
 pub data Fields { start: Int, middle: Int, end: Int }
 
 // A heap's memory, with the shapes that its headers name. Only the heap writes headers and
@@ -102,24 +102,36 @@ pub inline fn Objects.fields(self, address: u32) -> Fields {
   claim result.start == address + header_size
   claim result.middle == @middle_of(address) and result.end == @end_of(address)
 
-  header = read_header(@memory, address)
-  shape = @shapes[header.layout]
-  start = Int(address) + header_size
-  middle = start + (shape.fixed_references + shape.item_references * header.length) * reference_size
-  Fields { start, middle, end: address + shape.fixed_size + shape.item_size * header.length }
+  Fields { start: Int(address) + header_size, middle: @middle(address), end: @end(address) }
 }
 
-// Returns an object's fields as the marker sees them, with the weak references among the bytes.
-pub inline fn Objects.traced_fields(self, address: u32) -> Fields {
-  claim result.start == address + header_size
-  claim result.middle == @weak_start_of(address) and result.end == @end_of(address)
+// Returns where an object's ordinary references end, and its weak ones start. It isn't in Fields,
+// because only a collection needs it, and working it out would slow every other use of an object.
+pub inline fn Objects.weak_start(self, address: u32) -> Int {
+  claim result == @weak_start_of(address)
+
+  header = read_header(@memory, address)
+  shape = @shapes[header.layout].declared
+  count = shape.references + shape.references_per_item * header.length
+  Int(address) + header_size + count * reference_size
+}
+
+// Returns where an object's references end, and its bytes start.
+pub inline fn Objects.middle(self, address: u32) -> Int {
+  claim result == @middle_of(address)
 
   header = read_header(@memory, address)
   shape = @shapes[header.layout]
-  start = Int(address) + header_size
-  count = shape.declared.references + shape.declared.references_per_item * header.length
-  middle = start + count * reference_size
-  Fields { start, middle, end: address + shape.fixed_size + shape.item_size * header.length }
+  count = shape.fixed_references + shape.item_references * header.length
+  Int(address) + header_size + count * reference_size
+}
+
+pub inline fn Objects.end(self, address: u32) -> Int {
+  claim result == @end_of(address)
+
+  header = read_header(@memory, address)
+  shape = @shapes[header.layout]
+  address + shape.fixed_size + shape.item_size * header.length
 }
 
 pub fn Fields.size(self) -> Int { @end - @start }
@@ -259,10 +271,6 @@ pub spec fn Objects.has_reference_at(self, address: Int, at: Int) -> Bool {
 
 pub spec fn Objects.has_ordinary_at(self, address: Int, at: Int) -> Bool {
   address + header_size <= at < @weak_start_of(address) and (at - address) % reference_size == 0
-}
-
-pub spec fn Objects.has_weak_at(self, address: Int, at: Int) -> Bool {
-  @weak_start_of(address) <= at < @middle_of(address) and (at - address) % reference_size == 0
 }
 
 // Says whether one object has an ordinary reference to another.

@@ -31,8 +31,9 @@ pub fn clear_all(edit memory: [u8], shapes: [SizedShape], holders: Bitmap, marks
         header_is_untouched(heap, memory, holders, marks, end, holder)
       }
 
-      from = Objects { memory, shapes }.traced_fields(holder).middle
-      to = Objects { memory, shapes }.fields(holder).middle
+      // An object's weak references come after its ordinary ones, and before its bytes.
+      from = Objects { memory, shapes }.weak_start(holder)
+      to = Objects { memory, shapes }.middle(holder)
       clear(edit memory, from, to, marks)
       proof if is_ready {
         one_more_holder(heap, before, memory, holders, marks, end, holder)
