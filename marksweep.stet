@@ -361,7 +361,7 @@ pub fn Heap.set(edit self, object: Ref, index: Int, target: Ref?) {
 // Returns an object's bytes, which can be changed in place. The fixed ones come first.
 pub fn Heap.bytes(self, object: Ref) -> edit [u8] {
   fields = @fields(object)
-  @space.memory[fields.middle..fields.end]
+  @space.memory[fields.bytes_start..fields.end]
 }
 
 pub fn Heap.add_root(edit self, target: Ref?) -> Root {

@@ -154,7 +154,7 @@ inline fn Heap.write_references(edit self, address: u32, references: [Ref?]) {
   spec is_ready = (old self).is_intact()
     and (old self).holds_all(references)
     and old @space.marks.contains(address)
-    and end <= view(old @space, old @shapes).middle_of(address)
+    and end <= view(old @space, old @shapes).bytes_start_of(address)
 
   claim if is_ready { @is_intact() }
   claim every other: Int {

@@ -58,16 +58,16 @@ pub proof fn same_header(before: Objects, after: Objects, address: Int) {
   claim word_at(after.memory, address) == word_at(before.memory, address)
   claim word_at(after.memory, address + 4) == word_at(before.memory, address + 4)
   claim after.weak_start_of(address) == before.weak_start_of(address)
-  claim after.middle_of(address) == before.middle_of(address)
+  claim after.bytes_start_of(address) == before.bytes_start_of(address)
   claim after.end_of(address) == before.end_of(address)
 }
 
 pub proof fn same_references(before: Objects, after: Objects, address: Int) {
-  require has_same_bytes(before.memory, after.memory, address, before.middle_of(address))
+  require has_same_bytes(before.memory, after.memory, address, before.bytes_start_of(address))
   require word_at(before.memory, address) < before.shapes.size,
     before.shapes.is_prefix_of(after.shapes)
   claim word_at(after.memory, address) == word_at(before.memory, address)
-  claim after.middle_of(address) == before.middle_of(address)
+  claim after.bytes_start_of(address) == before.bytes_start_of(address)
   claim after.end_of(address) == before.end_of(address)
   claim every target: Int {
     after.refers_to(address, target) == before.refers_to(address, target)
@@ -199,7 +199,7 @@ pub proof fn bytes_written(before: Space, after: Space, shapes: [SizedShape], ob
   spec heap = view(before, shapes)
 
   require holds_objects(before, shapes), before.marks.contains(object)
-  require is_write(before, after, heap.middle_of(object), heap.end_of(object))
+  require is_write(before, after, heap.bytes_start_of(object), heap.end_of(object))
 
   about holds_objects(before, shapes), holds_objects(after, shapes), before.marks.contains(object)
   claim holds_objects(after, shapes)
@@ -209,7 +209,7 @@ pub proof fn bytes_written(before: Space, after: Space, shapes: [SizedShape], ob
     }
   }
 
-  other_objects(before, after, shapes, object, heap.middle_of(object), heap.end_of(object))
+  other_objects(before, after, shapes, object, heap.bytes_start_of(object), heap.end_of(object))
   same_references(heap, view(after, shapes), object)
 }
 
@@ -234,15 +234,15 @@ pub proof fn reference_written(
     }
   }
 
-  claim view(after, shapes).middle_of(object) == heap.middle_of(object)
+  claim view(after, shapes).bytes_start_of(object) == heap.bytes_start_of(object)
   claim view(after, shapes).end_of(object) == heap.end_of(object)
-  claim every other in object..heap.middle_of(object) by 4 {
+  claim every other in object..heap.bytes_start_of(object) by 4 {
     other == at or word_at(after.memory, other) == word_at(before.memory, other)
   }
 
   other_objects(before, after, shapes, object, at, at + objects.reference_size)
   same_header(heap, view(after, shapes), object)
-  prove every other in object..heap.middle_of(object) {
+  prove every other in object..heap.bytes_start_of(object) {
     if heap.has_reference_at(object, other) and other != at {
       word_at(after.memory, other) == word_at(before.memory, other)
     }
@@ -258,7 +258,7 @@ pub proof fn layout_written(before: Space, after: Space, shapes: [SizedShape], o
   require holds_objects(before, shapes), before.marks.contains(object)
   require is_write(before, after, object, object + header_size)
   require word_at(after.memory, object) < shapes.size
-  require view(after, shapes).middle_of(object) == heap.middle_of(object)
+  require view(after, shapes).bytes_start_of(object) == heap.bytes_start_of(object)
   require view(after, shapes).end_of(object) == heap.end_of(object)
 
   claim holds_objects(after, shapes)
@@ -268,12 +268,12 @@ pub proof fn layout_written(before: Space, after: Space, shapes: [SizedShape], o
     }
   }
 
-  claim every at in object + header_size..heap.middle_of(object) - 3 {
+  claim every at in object + header_size..heap.bytes_start_of(object) - 3 {
     word_at(after.memory, at) == word_at(before.memory, at)
   }
 
   other_objects(before, after, shapes, object, object, object + header_size)
-  objects.same_words(before.memory, after.memory, object + header_size, heap.middle_of(object))
+  objects.same_words(before.memory, after.memory, object + header_size, heap.bytes_start_of(object))
   prove is_anchored(view(after, shapes), after.marks, object)
 }
 
@@ -307,7 +307,7 @@ pub proof fn header_written(
 // An object is as it was, but that each weak reference to one that wasn't `reached` is now none.
 pub spec fn is_kept_but_weak(before: Objects, after: [u8], reached: Bitmap, address: Int) -> Bool {
   from = before.weak_start_of(address)
-  to = before.middle_of(address)
+  to = before.bytes_start_of(address)
   has_same_bytes(before.memory, after, address, from)
     and weak.is_cleared(before.memory, after, reached, from, to)
     and has_same_bytes(before.memory, after, to, before.end_of(address))
@@ -446,7 +446,7 @@ pub proof fn kept_then_cleared(
 
   claim is_kept_but_weak(before, after, reached, address)
 
-  prove every at in address..before.middle_of(address) - 3 {
+  prove every at in address..before.bytes_start_of(address) - 3 {
     word_at(between, at) == word_at(before.memory, at)
   }
 }

@@ -90,9 +90,9 @@ pub fn write_header(edit memory: [u8], address: u32, header: Header) {
   memory.store_le64(address, (u64(header.length) << 32) | header.layout)
 }
 
-// Says where an object's fields are. Its references of both kinds are at start..middle, and its
-// bytes at middle..end.
-pub data Fields { start: Int, middle: Int, end: Int }
+// Says where an object's fields are. Its references of both kinds are at start..bytes_start, and
+// its bytes at bytes_start..end.
+pub data Fields { start: Int, bytes_start: Int, end: Int }
 
 // A heap's memory, with the shapes that its headers name. Only the heap writes headers and
 // references, so they're trusted: this isn't for reading bytes from outside.
@@ -100,9 +100,13 @@ pub data Objects { memory: [u8], shapes: [SizedShape] }
 
 pub inline fn Objects.fields(self, address: u32) -> Fields {
   claim result.start == address + header_size
-  claim result.middle == @middle_of(address) and result.end == @end_of(address)
+  claim result.bytes_start == @bytes_start_of(address) and result.end == @end_of(address)
 
-  Fields { start: Int(address) + header_size, middle: @middle(address), end: @end(address) }
+  Fields {
+    start: Int(address) + header_size,
+    bytes_start: @bytes_start(address),
+    end: @end(address),
+  }
 }
 
 // Returns where an object's ordinary references end, and its weak ones start. It isn't in Fields,
@@ -117,8 +121,8 @@ pub inline fn Objects.weak_start(self, address: u32) -> Int {
 }
 
 // Returns where an object's references end, and its bytes start.
-pub inline fn Objects.middle(self, address: u32) -> Int {
-  claim result == @middle_of(address)
+pub inline fn Objects.bytes_start(self, address: u32) -> Int {
+  claim result == @bytes_start_of(address)
 
   header = read_header(@memory, address)
   shape = @shapes[header.layout]
@@ -136,7 +140,7 @@ pub inline fn Objects.end(self, address: u32) -> Int {
 
 pub fn Fields.size(self) -> Int { @end - @start }
 
-pub fn Fields.reference_count(self) -> Int { (@middle - @start) / reference_size }
+pub fn Fields.reference_count(self) -> Int { (@bytes_start - @start) / reference_size }
 
 // Returns the position of a reference. Any other index would reach into another object.
 pub fn Fields.reference_at(self, index: Int) -> Int {
@@ -148,14 +152,14 @@ pub fn Fields.reference_at(self, index: Int) -> Int {
 // doesn't matter which of the references are weak.
 pub fn SizedShape.fits(self, fields: Fields, length: Size) -> Bool {
   spec bytes = @declared.bytes + @declared.bytes_per_item * length
-  spec is_object = (fields.middle - fields.start) % reference_size == 0
+  spec is_object = (fields.bytes_start - fields.start) % reference_size == 0
     and header_size + fields.end - fields.start <= max_heap_size
 
   claim if is_object {
     result
       == ((length == 0 or @declared.has_items())
-        and fields.middle - fields.start == @declared.reference_count(length) * reference_size
-        and fields.end - fields.middle == bytes)
+        and fields.bytes_start - fields.start == @declared.reference_count(length) * reference_size
+        and fields.end - fields.bytes_start == bytes)
   }
 
   if length > 0 and not @declared.has_items() { return false }
@@ -217,13 +221,13 @@ spec fn Objects.shape_of(self, address: Int) -> Shape {
 }
 
 pub spec fn Objects.has_weak_shape(self, address: Int) -> Bool {
-  claim result or @weak_start_of(address) == @middle_of(address)
+  claim result or @weak_start_of(address) == @bytes_start_of(address)
 
   @shapes.get(word_at(@memory, address)) is some(shape) and shape.has_weak_references
 }
 
 // Where an object's references end, and its bytes start.
-pub spec fn Objects.middle_of(self, address: Int) -> Int {
+pub spec fn Objects.bytes_start_of(self, address: Int) -> Int {
   opaque
 
   claim result >= address + header_size and (result - address) % reference_size == 0
@@ -236,7 +240,7 @@ pub spec fn Objects.middle_of(self, address: Int) -> Int {
 pub spec fn Objects.weak_start_of(self, address: Int) -> Int {
   opaque
 
-  claim address + header_size <= result <= @middle_of(address)
+  claim address + header_size <= result <= @bytes_start_of(address)
   claim (result - address) % reference_size == 0
 
   shape = @shape_of(address)
@@ -247,10 +251,10 @@ pub spec fn Objects.weak_start_of(self, address: Int) -> Int {
 pub spec fn Objects.end_of(self, address: Int) -> Int {
   opaque
 
-  claim result >= @middle_of(address)
+  claim result >= @bytes_start_of(address)
 
   shape = @shape_of(address)
-  @middle_of(address) + shape.bytes + shape.bytes_per_item * word_at(@memory, address + 4)
+  @bytes_start_of(address) + shape.bytes + shape.bytes_per_item * word_at(@memory, address + 4)
 }
 
 // A shape's totals put an object's fields where its declaration does.
@@ -259,14 +263,14 @@ pub proof fn Objects.totals_agree(self, address: Int) {
 
   claim if @shapes.get(word_at(@memory, address)) is some(shape) {
     count = shape.fixed_references + shape.item_references * length
-    @middle_of(address) == address + header_size + count * reference_size
+    @bytes_start_of(address) == address + header_size + count * reference_size
       and @end_of(address) == address + shape.fixed_size + shape.item_size * length
   }
 }
 
 // Says whether one of an object's references, of either kind, is stored at this position.
 pub spec fn Objects.has_reference_at(self, address: Int, at: Int) -> Bool {
-  address + header_size <= at < @middle_of(address) and (at - address) % reference_size == 0
+  address + header_size <= at < @bytes_start_of(address) and (at - address) % reference_size == 0
 }
 
 pub spec fn Objects.has_ordinary_at(self, address: Int, at: Int) -> Bool {
@@ -288,7 +292,7 @@ pub spec fn Objects.refers_to(self, from: Int, to: Int) -> Bool {
 pub spec fn Objects.mentions(self, from: Int, to: Int) -> Bool {
   opaque
 
-  to >= 0 and any at in from..@middle_of(from) {
+  to >= 0 and any at in from..@bytes_start_of(from) {
     @has_reference_at(from, at) and word_at(@memory, at) == to + 1
   }
 }

@@ -349,7 +349,7 @@ pub proof fn Heap.same_ordinary_words(self, before: Heap, object: Ref) {
   require before.is_intact(), before.has(object), before.shapes.is_prefix_of(@shapes)
   require @keeps_but_weak(before, object.address)
 
-  claim now.middle_of(object.address) == earlier.middle_of(object.address)
+  claim now.bytes_start_of(object.address) == earlier.bytes_start_of(object.address)
   claim every at in object.address..earlier.weak_start_of(object.address) - 3 {
     word_at(now.memory, at) == word_at(earlier.memory, at)
   }
@@ -360,7 +360,7 @@ pub proof fn Heap.same_ordinary_words(self, before: Heap, object: Ref) {
 pub proof fn Heap.same_bytes(self, before: Heap, object: Ref) {
   spec earlier = view(before.space, before.shapes)
   spec now = view(@space, @shapes)
-  spec from = earlier.middle_of(object.address)
+  spec from = earlier.bytes_start_of(object.address)
   spec to = earlier.end_of(object.address)
 
   require before.is_intact(), before.has(object), @has(object), before.shapes.is_prefix_of(@shapes)
@@ -385,7 +385,7 @@ pub spec fn Heap.keeps_links(self, before: Heap, address: Int) -> Bool {
       before.space.memory,
       @space.memory,
       address,
-      view(before.space, before.shapes).middle_of(address),
+      view(before.space, before.shapes).bytes_start_of(address),
     )
 }
 
@@ -395,9 +395,9 @@ pub proof fn Heap.same_words(self, before: Heap, object: Ref) {
 
   require before.is_intact(), before.has(object), @keeps_links(before, object.address)
 
-  claim now.middle_of(object.address) == earlier.middle_of(object.address)
+  claim now.bytes_start_of(object.address) == earlier.bytes_start_of(object.address)
   claim now.end_of(object.address) == earlier.end_of(object.address)
-  claim every at in object.address..now.middle_of(object.address) - 3 {
+  claim every at in object.address..now.bytes_start_of(object.address) - 3 {
     word_at(now.memory, at) == word_at(earlier.memory, at)
   }
 }

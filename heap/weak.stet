@@ -33,7 +33,7 @@ pub fn clear_all(edit memory: [u8], shapes: [SizedShape], holders: Bitmap, marks
 
       // An object's weak references come after its ordinary ones, and before its bytes.
       from = Objects { memory, shapes }.weak_start(holder)
-      to = Objects { memory, shapes }.middle(holder)
+      to = Objects { memory, shapes }.bytes_start(holder)
       clear(edit memory, from, to, marks)
       proof if is_ready {
         one_more_holder(heap, before, memory, holders, marks, end, holder)
@@ -84,7 +84,7 @@ pub spec fn is_cleared_below(
 ) -> Bool {
   has_only_written_weak(heap, after, holders, end) and every holder: Int {
     if holders.contains(holder) and holder < end {
-      is_cleared(heap.memory, after, marks, heap.weak_start_of(holder), heap.middle_of(holder))
+      is_cleared(heap.memory, after, marks, heap.weak_start_of(holder), heap.bytes_start_of(holder))
     }
   }
 }
@@ -95,7 +95,7 @@ pub spec fn has_only_written_weak(heap: Objects, after: [u8], holders: Bitmap, e
     after[at] == heap.memory[at] or any holder: Int {
       holders.contains(holder)
         and holder < end
-        and heap.weak_start_of(holder) <= at < heap.middle_of(holder)
+        and heap.weak_start_of(holder) <= at < heap.bytes_start_of(holder)
     }
   }
 }
@@ -136,7 +136,7 @@ proof fn header_is_untouched(
   require is_cleared_below(heap, memory, holders, marks, end)
 
   claim now.weak_start_of(holder) == heap.weak_start_of(holder)
-  claim now.middle_of(holder) == heap.middle_of(holder)
+  claim now.bytes_start_of(holder) == heap.bytes_start_of(holder)
 
   objects.same_words(heap.memory, memory, holder, holder + objects.header_size)
 }
@@ -151,7 +151,7 @@ proof fn one_more_holder(
   holder: Int,
 ) {
   spec from = heap.weak_start_of(holder)
-  spec to = heap.middle_of(holder)
+  spec to = heap.bytes_start_of(holder)
 
   require are_apart(heap, holders), holders.contains(holder), end <= holder
   require every other in end..holder { not holders.contains(other) }
