@@ -127,7 +127,7 @@ test "a large vector keeps its items alive, though they overflow the stack" {
 
 test "stack overflows are counted over all roots and collections" {
   var heap = Heap.new(Options { mark_stack_size: 1 })
-  pair = heap.declare(Shape { references: 2 })
+  pair = heap.declare(pair_shape)
 
   // The second child of each pair finds the stack full.
   for _ in 0..3 {

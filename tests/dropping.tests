@@ -2,7 +2,7 @@
 
 import marksweep { Heap, Options, Shape, block_size }
 import random
-import ./helpers { pair_shape, string_shape, take_all }
+import ./helpers { file_shape, pair_shape, string_shape, take_all }
 
 test "two million watched pairs pass through a small heap" {
   set_time_limit(120s)
@@ -76,7 +76,7 @@ test "the heap levels off, though each object is handed back many times" (
 
 test "a heap that can't grow stops refusing files that are watched anew" {
   var heap = Heap.new(Options { initial_blocks: 16, max_blocks: 16 }), last_refusal = 0
-  file = heap.declare(Shape { bytes: 8 })
+  file = heap.declare(file_shape)
   for turn in 0..50_000 {
     heap.watch(heap.allocate(file)) catch _ { last_refusal = turn }
     for dead in take_all(edit heap) {

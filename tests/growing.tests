@@ -1,59 +1,56 @@
-import marksweep { Heap, Layout, Options, OutOfMemory, Root, Shape, block_size }
+import marksweep { Heap, Layout, Options, OutOfMemory, Root, block_size }
+import ./helpers { pair_shape, string_shape }
 
-// 256 cells fill a block.
-const cell_shape = Shape { references: 2 }
-const string_shape = Shape { bytes_per_item: 1 }
-
-fn push(edit heap: Heap, cell: Layout, list: Root) {
-  heap.set_root(list, heap.allocate(cell, [heap.get_root(list)]))
+fn push(edit heap: Heap, pair: Layout, list: Root) {
+  heap.set_root(list, heap.allocate(pair, [heap.get_root(list)]))
 }
 
 test "garbage alone never makes the heap grow" {
   var heap = Heap.new()
-  cell = heap.declare(cell_shape)
-  for _ in 0..10 * 256 { _ = heap.allocate(cell) }
+  pair = heap.declare(pair_shape)
+  for _ in 0..10 * 256 { _ = heap.allocate(pair) }
   expect heap.stats().size == block_size and heap.stats().collections == 9
   expect not heap.stats().should_grow
 }
 
 test "the references for a new object survive the collection that it causes" {
   var heap = Heap.new()
-  cell = heap.declare(cell_shape)
-  var list = heap.allocate(cell)
-  for _ in 1..2000 { list = heap.allocate(cell, [none, list]) }
+  pair = heap.declare(pair_shape)
+  var list = heap.allocate(pair)
+  for _ in 1..2000 { list = heap.allocate(pair, [none, list]) }
   expect heap.stats().collections > 0 and heap.stats().bytes.live == 2000 * 8
 }
 
 test "a heap that should grow first uses every unswept block" {
   var heap = Heap.new(Options { initial_blocks: 4 })
-  cell = heap.declare(cell_shape)
+  pair = heap.declare(pair_shape)
   list = heap.add_root(none)
   for _ in 0..256 {
-    for _ in 0..3 { push(edit heap, cell, list) }
-    _ = heap.allocate(cell)
+    for _ in 0..3 { push(edit heap, pair, list) }
+    _ = heap.allocate(pair)
   }
 
   heap.collect()
   expect heap.stats().should_grow and heap.stats().unswept_blocks == 4
-  for _ in 0..256 { _ = heap.allocate(cell) }
+  for _ in 0..256 { _ = heap.allocate(pair) }
   expect heap.stats().size == 4 * block_size and heap.stats().unswept_blocks == 0
 
-  _ = heap.allocate(cell)
+  _ = heap.allocate(pair)
   expect heap.stats().size == 6 * block_size and heap.stats().collections == 1
   expect not heap.stats().should_grow
 }
 
 test "a heap is filled to its limit before it fails, and then recovers" {
   var heap = Heap.new(Options { initial_blocks: each(0, 1, 7), max_blocks: 7 })
-  cell = heap.declare(cell_shape)
+  pair = heap.declare(pair_shape)
   list = heap.add_root(none)
-  for _ in 0..7 * 256 { push(edit heap, cell, list) }
-  expect heap.allocate(cell) fails OutOfMemory {}
+  for _ in 0..7 * 256 { push(edit heap, pair, list) }
+  expect heap.allocate(pair) fails OutOfMemory {}
   expect heap.stats().size == 7 * block_size and heap.stats().bytes.live == 7 * 256 * 8
   expect heap.stats().should_grow
 
   heap.set_root(list, none)
-  expect heap.allocate(cell) succeeds
+  expect heap.allocate(pair) succeeds
 }
 
 test "a large object uses the empty blocks at the end, and one that can't fit adds none" {
@@ -67,11 +64,11 @@ test "a large object uses the empty blocks at the end, and one that can't fit ad
 
 test "scattered survivors don't cause a collection for every block that's allocated" {
   var heap = Heap.new(Options { initial_blocks: 33 })
-  cell = heap.declare(cell_shape)
+  pair = heap.declare(pair_shape)
   list = heap.add_root(none)
   for _ in 0..32 {
-    push(edit heap, cell, list)
-    for _ in 1..256 { _ = heap.allocate(cell) }
+    push(edit heap, pair, list)
+    for _ in 1..256 { _ = heap.allocate(pair) }
   }
 
   // Only one block is left for these, though the heap is nearly all garbage.

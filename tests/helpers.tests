@@ -1,5 +1,6 @@
 import marksweep { Heap, Layout, Ref, Shape }
 
+// 256 pairs fill a block.
 pub const pair_shape = Shape { references: 2 }
 pub const string_shape = Shape { bytes_per_item: 1 }
 pub const file_shape = Shape { bytes: 8 }

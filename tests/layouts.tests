@@ -2,8 +2,8 @@
 
 import marksweep { Heap, Options, Shape }
 import ./helpers {
-  box_shape, make_string, pair_shape, record_shape, references_of, string_shape, table_shape,
-  take_all,
+  box_shape, file_shape, make_string, pair_shape, record_shape, references_of, string_shape,
+  table_shape, take_all,
 }
 
 const promise_shape = Shape { references: 2, bytes: 4 }
@@ -93,8 +93,8 @@ test "a full heap needn't collect to change a layout" {
 
 test "a watched or waiting object keeps its place" {
   var heap = Heap.new(Options { initial_blocks: 16 })
-  open = heap.declare(Shape { bytes: 8 })
-  closed = heap.declare(Shape { bytes: 8 })
+  open = heap.declare(file_shape)
+  closed = heap.declare(file_shape)
   a = heap.allocate(open)
   b = heap.allocate(open)
   c = heap.allocate(open)

@@ -1,12 +1,12 @@
 // The time that's spent collecting has to stay in proportion to what the program allocates.
 
-import marksweep { Heap, Shape }
+import marksweep { Heap }
 import random
-import ./helpers { pair_shape, string_shape, take_all }
+import ./helpers { file_shape, pair_shape, string_shape, take_all }
 
 // Watches and drops objects, each of which is handed back this many times.
 fn drop_watched(edit heap: Heap, count: Int, takings: Int) {
-  file = heap.declare(Shape { bytes: 8 })
+  file = heap.declare(file_shape)
   for _ in 0..count {
     heap.watch(heap.allocate(file))
     for dead in take_all(edit heap) {

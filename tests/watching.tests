@@ -1,12 +1,14 @@
 import marksweep { Heap, Options, OutOfMemory, Shape, Stats }
-import ./helpers { box_shape, make_string, pair_shape, references_of, string_shape, take_all }
+import ./helpers {
+  box_shape, file_shape, make_string, pair_shape, references_of, string_shape, take_all,
+}
 
 // Returns how many objects are watched, and how many are waiting.
 fn counts(heap: Heap) -> (Int, Int) { (heap.stats().watched, heap.stats().waiting) }
 
 test "a watched object waits whole, though weak references to its parts are cleared" {
   var heap = Heap.new(Options { initial_blocks: 16 })
-  file = heap.allocate(heap.declare(Shape { bytes: 8 }))
+  file = heap.allocate(heap.declare(file_shape))
   heap.bytes(file).fill(7)
   text = make_string(edit heap, heap.declare(string_shape), "abc")
   writer = heap.allocate(heap.declare(pair_shape), [file, text])
@@ -84,7 +86,7 @@ test "a request can be refused more than once before the waiting objects have le
   var heap = Heap.new(Options { initial_blocks: 2, max_blocks: 2 })
   pair = heap.declare(pair_shape)
   string = heap.declare(string_shape)
-  file = heap.allocate(heap.declare(Shape { bytes: 8 }))
+  file = heap.allocate(heap.declare(file_shape))
   writer = heap.allocate(pair, [file])
   heap.watch(writer)
   heap.collect()
