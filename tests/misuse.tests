@@ -7,8 +7,15 @@ import tasks
 import ./helpers { pair_shape, record_shape, string_shape, table_shape }
 
 const dangling = "this Ref's object has been collected, or is in another heap"
-const foreign = "this Root is from another heap"
+const foreign_root = "this Root is from another heap"
 const foreign_layout = "this Layout is from another heap"
+
+// Returns where and why a call panicked, and fails the test if it didn't.
+fn panic_of(call: concurrent fn()) -> tasks.StopDetails {
+  sim.allow_panics(1)
+  expect tasks.isolated(call) fails tasks.StopReport { .. }
+  runtime.last_stop() else panic("the call has just been stopped")
+}
 
 table Mistake        | message: Str {
   negative_index     | "the object has no reference at this index"
@@ -28,9 +35,6 @@ table Mistake        | message: Str {
   dangling_count     | dangling
   dangling_watched   | dangling
   dangling_unwatched | dangling
-  foreign_root_read  | foreign
-  foreign_root_set   | foreign
-  foreign_root_gone  | foreign
 }
 
 // Returns another heap's Ref, whose address is past the end of a heap of one block.
@@ -48,12 +52,6 @@ fn make(mistake: Mistake, is_distant: Bool) {
   root = heap.add_root(object)
   collected = if is_distant { distant_ref() } else { heap.allocate(pair) }
   heap.collect()
-
-  // This has the same index as a root that the heap no longer has.
-  heap.remove_root(heap.add_root(none))
-  var other = Heap.new()
-  _ = other.add_root(none)
-  foreign_root = other.add_root(none)
 
   match mistake {
     :negative_index => _ = heap.get(object, -1)
@@ -73,32 +71,32 @@ fn make(mistake: Mistake, is_distant: Bool) {
     :dangling_count => _ = heap.reference_count(collected)
     :dangling_watched => heap.watch(collected)
     :dangling_unwatched => heap.unwatch(collected)
-    :foreign_root_read => _ = heap.get_root(foreign_root)
-    :foreign_root_set => heap.set_root(foreign_root, object)
-    :foreign_root_gone => heap.remove_root(foreign_root)
   }
 }
 
 test "each mistake panics, and says what it was" {
   mistake = each(Mistake.all)
   is_distant = each(false, true)
-  sim.allow_panics(1)
-  expect tasks.isolated(() => make(mistake, is_distant)) fails tasks.StopReport { .. }
-  expect runtime.last_stop() is some(stop) and stop.message == mistake.message
+  expect panic_of(() => make(mistake, is_distant)).message == mistake.message
 }
 
-type ForeignUse = allocate | set_layout | get_root | set_root | remove_root
-
-fn ForeignUse.message(self) -> Str {
-  if self is :allocate | :set_layout { foreign_layout } else { foreign }
+table ForeignUse | message: Str {
+  allocate       | foreign_layout
+  set_layout     | foreign_layout
+  get_root       | foreign_root
+  set_root       | foreign_root
+  remove_root    | foreign_root
 }
 
-// Gives a heap that has `own` layouts and roots the last of those of a heap that has `others`.
-fn use_foreign(use: ForeignUse, own: Size, others: Size) {
+// Gives a heap that has `own` layouts and roots the last of those of a heap that has `others`. It
+// has also had `removed` more roots, so the foreign root's index may be that of a vacant entry.
+fn use_foreign(use: ForeignUse, own: Size, others: Size, removed: Size) {
   var heap = Heap.new(), other = Heap.new()
   layouts = List.filled_by(own, _ => heap.declare(pair_shape))
   object = if own > 0 { heap.allocate(layouts[0]) } else { none }
   for _ in 0..own { _ = heap.add_root(object) }
+  roots = List.filled_by(removed, _ => heap.add_root(none))
+  for root in take roots { heap.remove_root(root) }
   for _ in 1..others {
     _ = other.declare(pair_shape)
     _ = other.add_root(none)
@@ -115,20 +113,18 @@ fn use_foreign(use: ForeignUse, own: Size, others: Size) {
   }
 }
 
-fn expect_refusal(use: ForeignUse, own: Size, others: Size) {
-  sim.allow_panics(1)
-  expect tasks.isolated(() => use_foreign(use, own, others)) fails tasks.StopReport { .. }
-  expect runtime.last_stop() is some(stop) and stop.message == use.message()
-}
-
 test "a second layout or root panics in a heap that has one, and says that it's another heap's" {
-  expect_refusal(each(ForeignUse.all), own: 1, others: 2)
+  use = each(ForeignUse.all)
+  removed = each(0, 1)
+  expect panic_of(() => use_foreign(use, own: 1, others: 2, removed)).message == use.message
 }
 
 type Few = Int where 0 <= it <= 300
 
 test "so does any that this heap doesn't have, in each call that takes one" (own: Few, more: Few) {
-  expect_refusal(each(ForeignUse.all), own, others: own + more + 1)
+  use = each(ForeignUse.all)
+  stop = panic_of(() => use_foreign(use, own, others: own + more + 1, removed: 0))
+  expect stop.message == use.message
 }
 
 test "a layout that doesn't fit the object panics, and says so" {
@@ -145,19 +141,16 @@ test "a layout that doesn't fit the object panics, and says so" {
     (string_shape, 4, Shape { references_per_item: 1 << 32, bytes_per_item: 1 }),
   )
 
-  sim.allow_panics(1)
-  expect tasks.isolated(() => {
+  stop = panic_of(() => {
     var heap = Heap.new()
     object = heap.allocate(heap.declare(from), length: length)
     heap.set_layout(object, heap.declare(to))
-  }) fails tasks.StopReport { .. }
+  })
 
-  expect runtime.last_stop() is some(stop) and stop.message == "this layout doesn't fit the object"
+  expect stop.message == "this layout doesn't fit the object"
 }
 
 test "options with more initial blocks than their limit panic" {
   (initial_blocks, max_blocks) = each((2, 1), (1, 0))
-  sim.allow_panics(1)
-  expect tasks.isolated(() => Options { initial_blocks, max_blocks }) fails tasks.StopReport { .. }
-  expect runtime.last_stop() is some(stop) and stop.kind == "Where"
+  expect panic_of(() => { _ = Options { initial_blocks, max_blocks } }).kind == "Where"
 }
