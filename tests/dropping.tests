@@ -2,7 +2,7 @@
 
 import marksweep { Heap, Options, Shape, block_size }
 import random
-import ./helpers { file_shape, pair_shape, string_shape, take_all }
+import ./helpers { file_shape, pair_shape, retry_closes, string_shape, take_all }
 
 test "two million watched pairs pass through a small heap" {
   set_time_limit(120s)
@@ -63,12 +63,12 @@ test "the heap levels off, though each object is handed back many times" (
   length = rng.between(200, 2000)
   for _ in 0..4_000_000 / length {
     object = heap.allocate(file, [heap.allocate(string, length: length)])
-    heap.bytes(object)[0] = u8(if are_alike { most_takings } else { rng.between(1, most_takings) })
+    takings = if are_alike { most_takings } else { rng.between(1, most_takings) }
+
+    // A file that's to be taken fewer times starts with a higher count.
+    heap.bytes(object)[0] = u8(most_takings - takings)
     heap.watch(object)
-    for dead in take_all(edit heap) {
-      heap.bytes(dead)[0] -= 1
-      if heap.bytes(dead)[0] > 0 { heap.watch(dead) }
-    }
+    _ = retry_closes(edit heap, most_takings)
   }
 
   expect heap.stats().size <= 64 * block_size
@@ -79,10 +79,7 @@ test "a heap that can't grow stops refusing files that are watched anew" {
   file = heap.declare(file_shape)
   for turn in 0..50_000 {
     heap.watch(heap.allocate(file)) catch _ { last_refusal = turn }
-    for dead in take_all(edit heap) {
-      heap.bytes(dead)[0] += 1
-      if heap.bytes(dead)[0] < 4 { heap.watch(dead) }
-    }
+    _ = retry_closes(edit heap, takings: 4)
   }
 
   expect last_refusal < 5000

@@ -2,17 +2,14 @@
 
 import marksweep { Heap }
 import random
-import ./helpers { file_shape, pair_shape, string_shape, take_all }
+import ./helpers { file_shape, pair_shape, retry_closes, string_shape }
 
 // Watches and drops objects, each of which is handed back this many times.
 fn drop_watched(edit heap: Heap, count: Int, takings: Int) {
   file = heap.declare(file_shape)
   for _ in 0..count {
     heap.watch(heap.allocate(file))
-    for dead in take_all(edit heap) {
-      heap.bytes(dead)[0] += 1
-      if heap.bytes(dead)[0] < takings { heap.watch(dead) }
-    }
+    _ = retry_closes(edit heap, takings)
   }
 }
 

@@ -1,10 +1,7 @@
 // Runs programs that allocate for a long time and keep little. Each needs only a small heap.
 
 import marksweep { Heap, Options, Shape, block_size }
-
-const file_shape = Shape { bytes: 8 }
-const pair_shape = Shape { references: 2 }
-const string_shape = Shape { bytes_per_item: 1 }
+import ../helpers { file_shape, pair_shape, retry_closes, string_shape }
 
 fn check(is_right: Bool) {
   if not is_right { panic("a long run gave a wrong answer") }
@@ -89,29 +86,17 @@ fn one_watch_among_many_roots(removes_roots: Bool) {
   check(run_with_many_roots(is_watched: true, removes_roots) <= 2 * unwatched)
 }
 
-// Takes all the waiting files, and returns how many there were. Each has to be taken four times.
-fn retry_closes(edit heap: Heap) -> Int {
-  var takings = 0
-  while heap.take_waiting() is some(dead) {
-    takings += 1
-    heap.bytes(dead)[0] += 1
-    if heap.bytes(dead)[0] < 4 { heap.watch(dead) }
-  }
-
-  takings
-}
-
 fn files_that_are_watched_anew(count: Int) {
   var heap = Heap.new(), takings = 0
   file = heap.declare(file_shape)
   for _ in 0..count {
     heap.watch(heap.allocate(file))
-    takings += retry_closes(edit heap)
+    takings += retry_closes(edit heap, takings: 4)
   }
 
   while heap.stats().watched > 0 {
     heap.collect()
-    takings += retry_closes(edit heap)
+    takings += retry_closes(edit heap, takings: 4)
   }
 
   check(takings == 4 * count)

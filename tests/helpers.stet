@@ -1,3 +1,5 @@
+// What the tests share with the programs in large/ and bench/, which can't import a .tests file.
+
 import marksweep { Heap, Layout, Ref, Shape }
 
 // 256 pairs fill a block.
@@ -21,5 +23,18 @@ pub fn references_of(heap: Heap, object: Ref) -> List<Ref?> {
 pub fn take_all(edit heap: Heap) -> List<Ref> {
   var taken = List<Ref>()
   while heap.take_waiting() is some(object) { taken.push(object) }
+  taken
+}
+
+// Takes all the waiting files, and returns how many there were. Each counts in its first byte how
+// often it has been taken, and is watched anew until that reaches `takings`.
+pub fn retry_closes(edit heap: Heap, takings: Int) -> Int {
+  var taken = 0
+  while heap.take_waiting() is some(dead) {
+    taken += 1
+    heap.bytes(dead)[0] += 1
+    if heap.bytes(dead)[0] < takings { heap.watch(dead) }
+  }
+
   taken
 }
