@@ -2,13 +2,9 @@
 
 import marksweep { Heap, Layout, Options, Ref, Shape }
 import random
+import ../tests/helpers { check, pair_shape, string_shape }
 
-const pair_shape = Shape { references: 2 }
 const vector_shape = Shape { references_per_item: 1 }
-
-fn check(is_right: Bool) {
-  if not is_right { panic("a workload got the wrong answer") }
-}
 
 fn print_time(name: Str, start: MonotonicTime, objects: Int, heap: Heap) {
   each = F64((Clock.monotonic() - start).micros()) * 1000.0 / F64(objects)
@@ -23,7 +19,7 @@ fn time_marking(name: Str, edit heap: Heap, objects: Int) {
   start = Clock.monotonic()
   heap.collect()
   print_time(name, start, objects, heap)
-  check(heap.stats().bytes.live == live)
+  check("every object to survive", heap.stats().bytes.live == live)
 }
 
 fn short_lived_pairs(count: Int) {
@@ -32,7 +28,7 @@ fn short_lived_pairs(count: Int) {
   start = Clock.monotonic()
   for _ in 0..count { _ = heap.allocate(pair) }
   print_time("allocate short-lived pairs", start, count, heap)
-  check(heap.stats().size == 1 << 20)
+  check("garbage not to grow the heap", heap.stats().size == 1 << 20)
 }
 
 // allow(may-not-terminate): `depth` counts down, from at most 19.
@@ -65,17 +61,17 @@ fn binary_trees(rounds: Int) {
     tree = heap.allocate(pair)
     heap.set_root(root, tree)
     grow_tree(edit heap, pair, tree, 15)
-    check(tree_size(heap, tree) == (1 << 16) - 1)
+    check("a whole tree", tree_size(heap, tree) == (1 << 16) - 1)
   }
 
-  check(tree_size(heap, lasting) == (1 << 20) - 1)
+  check("the lasting tree to be whole", tree_size(heap, lasting) == (1 << 20) - 1)
   print_time("build and walk trees", start, (rounds << 16) + (1 << 20), heap)
 }
 
 // Keeps replacing random entries of a table with strings, a few of which take several blocks.
 fn mixed_strings(count: Int) {
   var heap = Heap.new(), rng = random.new(1), lengths = List.filled(100_000, 0)
-  string = heap.declare(Shape { bytes_per_item: 1 })
+  string = heap.declare(string_shape)
   start = Clock.monotonic()
   strings = heap.allocate(heap.declare(vector_shape), length: lengths.size)
   _ = heap.add_root(strings)
@@ -87,7 +83,10 @@ fn mixed_strings(count: Int) {
 
   print_time("replace strings of mixed sizes", start, count, heap)
   heap.collect()
-  check(heap.stats().bytes.live == 4 * lengths.size + lengths.sum())
+  check(
+    "just the table and its strings to be live",
+    heap.stats().bytes.live == 4 * lengths.size + lengths.sum(),
+  )
 }
 
 // Each cell of the list leaves its item on the stack, and points back to a lower address.
@@ -132,7 +131,10 @@ fn watched_pairs(count: Int) {
   }
 
   heap.collect()
-  for _ in 0..count { check(heap.take_waiting() is not none) }
+  for _ in 0..count {
+    check("each pair to be queued", heap.take_waiting() is not none)
+  }
+
   print_time("watch, queue and take pairs", start, count, heap)
 }
 

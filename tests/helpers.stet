@@ -38,3 +38,10 @@ pub fn retry_closes(edit heap: Heap, takings: Int) -> Int {
 
   taken
 }
+
+// Stands in for `expect` in a program. It logs what was expected, since a panic's message is fixed.
+pub fn check(expected: Str, is_right: Bool) {
+  if is_right { return }
+  Log.line("expected {expected}")
+  panic("a check failed")
+}

@@ -1,15 +1,12 @@
 // Changes the layouts of the largest objects, and of the last object in the largest heap.
 
 import marksweep { Heap, Options, Shape }
+import ../helpers { check, string_shape }
 
 const heap_size = 1 << 32
 
 // The large objects take all but the last block.
 const field_size = heap_size - 4096 - 8
-
-fn check(is_right: Bool) {
-  if not is_right { panic("the largest heap gave a wrong answer") }
-}
 
 fn weaken_the_largest_vector(edit heap: Heap) {
   ordinary = heap.declare(Shape { references_per_item: 1 })
@@ -18,7 +15,7 @@ fn weaken_the_largest_vector(edit heap: Heap) {
   vector = heap.allocate(ordinary, length: length)
   cells = List.filled_by(256, _ => heap.allocate(ordinary, length: 1))
   last = cells[255]
-  check(last.address == heap_size - 16)
+  check("a cell in the last slot", last.address == heap_size - 16)
   heap.set(vector, length - 1, cells[0])
   heap.set(last, 0, cells[0])
 
@@ -32,8 +29,14 @@ fn weaken_the_largest_vector(edit heap: Heap) {
   vector_root = heap.add_root(vector)
   _ = heap.add_root(last)
   heap.collect()
-  check(heap.layout(vector) == weak and heap.length(vector) == length)
-  check(heap.get(vector, length - 1) is none and heap.get(last, 0) is none)
+  check(
+    "a weak vector of the same length",
+    heap.layout(vector) == weak and heap.length(vector) == length,
+  )
+  check(
+    "the weak references to be cleared",
+    heap.get(vector, length - 1) is none and heap.get(last, 0) is none,
+  )
   heap.remove_root(vector_root)
 }
 
@@ -41,12 +44,15 @@ fn main() {
   var heap = Heap.new(Options { initial_blocks: heap_size / 4096 })
   weaken_the_largest_vector(edit heap)
 
-  string = heap.allocate(heap.declare(Shape { bytes_per_item: 1 }), length: field_size)
+  string = heap.allocate(heap.declare(string_shape), length: field_size)
   heap.bytes(string)[field_size - 1] = 7
-  frozen = heap.declare(Shape { bytes_per_item: 1 })
+  frozen = heap.declare(string_shape)
   heap.set_layout(string, frozen)
-  check(heap.layout(string) == frozen and heap.length(string) == field_size)
-  check(heap.bytes(string)[field_size - 1] == 7)
+  check(
+    "a frozen string of the same length",
+    heap.layout(string) == frozen and heap.length(string) == field_size,
+  )
+  check("the string to keep its last byte", heap.bytes(string)[field_size - 1] == 7)
   Log.line("all were changed")
 
   // This has to panic with the usual message, though its count of references would overflow.

@@ -2,15 +2,11 @@
 
 import marksweep { Heap, Options, Shape }
 import random
+import ../helpers { check, pair_shape }
 
 const million = 1_000_000
 const heap_size = 1 << 32
-const pair_shape = Shape { references: 2 }
 const table_shape = Shape { weak_references_per_item: 1 }
-
-fn check(is_right: Bool) {
-  if not is_right { panic("a large heap gave a wrong answer") }
-}
 
 fn watch_a_long_list() {
   var heap = Heap.new(Options { initial_blocks: 16, mark_stack_size: 0 })
@@ -27,19 +23,21 @@ fn watch_a_long_list() {
   heap.watch(head)
   heap.remove_root(list)
   heap.collect()
-  for index in 0..million { check(heap.get(cells, index) is none) }
-  check(heap.stats().waiting == 1)
+  for index in 0..million {
+    check("each weak reference to be cleared", heap.get(cells, index) is none)
+  }
+
+  check("one waiting object", heap.stats().waiting == 1)
 
   heap.sweep_all()
   bytes = heap.stats().bytes
-  check(
-    bytes.live == 12 * million and bytes.live + bytes.free + bytes.overhead == heap.stats().size
-  )
+  check("the list and the table to be live", bytes.live == 12 * million)
+  check("the bytes to add up", bytes.live + bytes.free + bytes.overhead == heap.stats().size)
 
   var rest = heap.take_waiting()
-  check(rest == head)
+  check("the list's head to be taken", rest == head)
   for _ in 0..million { rest = heap.get(rest else panic("the list is too short"), 0) }
-  check(rest is none)
+  check("the list to end", rest is none)
 }
 
 // If any of these calls searched the watches or the queue, this would take hours.
@@ -52,8 +50,11 @@ fn watch_a_million_objects() {
   for index in 0..million by 4 { heap.unwatch(objects[index]) }
   heap.collect()
   for index in 2..million by 4 { heap.unwatch(objects[index]) }
-  for index in reverse 0..million / 2 { check(heap.take_waiting() == objects[2 * index + 1]) }
-  check(heap.take_waiting() is none)
+  for index in reverse 0..million / 2 {
+    check("the latest watched first", heap.take_waiting() == objects[2 * index + 1])
+  }
+
+  check("an empty queue", heap.take_waiting() is none)
 }
 
 // One table of weak references takes all but the last block, which has the pairs that it refers to.
@@ -63,15 +64,17 @@ fn watch_the_largest_table() {
   cells = heap.allocate(heap.declare(table_shape), length: length)
   pair = heap.declare(pair_shape)
   pairs = List.filled_by(256, _ => heap.allocate(pair))
-  check(pairs[255].address == heap_size - 16)
+  check("a pair in the last slot", pairs[255].address == heap_size - 16)
   heap.set(cells, length - 2, pairs[254])
   heap.set(cells, length - 1, pairs[255])
   _ = heap.add_root(pairs[254])
   heap.watch(cells)
   heap.watch(pairs[255])
   heap.collect()
-  check(heap.take_waiting() == pairs[255] and heap.take_waiting() == cells)
-  check(heap.get(cells, length - 2) == pairs[254] and heap.get(cells, length - 1) is none)
+  check("the last pair to be taken first", heap.take_waiting() == pairs[255])
+  check("the table to be taken next", heap.take_waiting() == cells)
+  check("the rooted pair to stay in the table", heap.get(cells, length - 2) == pairs[254])
+  check("the dead pair to be cleared", heap.get(cells, length - 1) is none)
 }
 
 fn main() {

@@ -1,16 +1,12 @@
 // Runs programs that allocate for a long time and keep little. Each needs only a small heap.
 
 import marksweep { Heap, Options, Shape, block_size }
-import ../helpers { file_shape, pair_shape, retry_closes, string_shape }
-
-fn check(is_right: Bool) {
-  if not is_right { panic("a long run gave a wrong answer") }
-}
+import ../helpers { check, file_shape, pair_shape, retry_closes, string_shape }
 
 fn check_end(edit heap: Heap, most_blocks: Int, live: Int) {
-  check(heap.stats().size <= most_blocks * block_size)
+  check("at most {most_blocks} blocks", heap.stats().size <= most_blocks * block_size)
   heap.collect()
-  check(heap.stats().bytes.live == live)
+  check("{live} live bytes", heap.stats().bytes.live == live)
 }
 
 // Overwrites each entry of a table many times in a round, and then needs one string.
@@ -77,13 +73,14 @@ fn run_with_many_roots(is_watched: Bool, removes_roots: Bool) -> Int {
   }
 
   for _ in 0..20_000_000 { _ = heap.allocate(pair) }
-  check(heap.stats().watched == Int(is_watched))
+  check("no watch but that of the first file", heap.stats().watched == Int(is_watched))
   heap.stats().collections
 }
 
 fn one_watch_among_many_roots(removes_roots: Bool) {
   unwatched = run_with_many_roots(is_watched: false, removes_roots)
-  check(run_with_many_roots(is_watched: true, removes_roots) <= 2 * unwatched)
+  watched = run_with_many_roots(is_watched: true, removes_roots)
+  check("one watch to at most double the collections", watched <= 2 * unwatched)
 }
 
 fn files_that_are_watched_anew(count: Int) {
@@ -99,7 +96,7 @@ fn files_that_are_watched_anew(count: Int) {
     takings += retry_closes(edit heap, takings: 4)
   }
 
-  check(takings == 4 * count)
+  check("each file to be taken four times", takings == 4 * count)
   check_end(edit heap, most_blocks: 64, live: 0)
 }
 
