@@ -1,9 +1,10 @@
 // Runs random programs on the heap and on a plain model of it, and checks the rules in NOTES.md.
-// The model uses only the package's public calls, and shares none of its code.
+// The model is in model/. It uses only the package's public calls, and shares none of its code.
 
 import marksweep { Heap, Layout, Options, OutOfMemory, Ref, Root, Shape, Stats }
 import random
 import ./model/objects { Object, Objects, block }
+import ./model/pacing { Pacing }
 
 const shapes = [
   Shape {},
@@ -17,6 +18,7 @@ const shapes = [
   Shape { bytes: 5, references_per_item: 1, weak_references: 2, weak_references_per_item: 1 },
 ]
 
+// A heap, and the models that each call on it is checked against.
 type World {
   heap: Heap,
   max_blocks: Int,
@@ -24,91 +26,12 @@ type World {
   rng: random.Rng,
   roots: List<Root> = [],
   objects: Objects = Objects {},
-  // The heap's table has an entry for each root that there has ever been at once.
-  most_roots: Int = 0,
-  used_after_collection: Int = 0,
-  should_grow: Bool = false,
-  collections: Int = 0,
-  empty_after_collection: Int = 0,
-  traced: Int = 0,
-  size_at_collection: Int = 0,
-  is_scattered: Bool = false,
-  reachable_bytes: Int = 0,
-  queued_bytes: Int = 0,
-  last_batch: Int = 0,
-  // How many batches the heap's size is split into for watched objects, or 0 if it isn't yet.
-  batches: Int = 0,
+  pacing: Pacing = Pacing.new(),
 }
 
 // Returns none or any object, even an unreachable one, which may be used until it's collected.
 fn World.pick(edit self) -> Ref? {
   if @rng.chance(0.15) { none } else { @rng.choice(@objects.by_ref.keys()) }
-}
-
-fn World.follow_collection(edit self, kept: [Ref?], heap_size: Int) {
-  @last_batch = @objects.used_bytes(heap_size) - @used_after_collection
-  found = @objects.collect(kept)
-  @reachable_bytes = found.reachable
-  @queued_bytes = found.queued
-  @collections += 1
-  @used_after_collection = @objects.used_bytes(heap_size)
-  @empty_after_collection = block * @objects.empty_blocks(heap_size)
-  @traced = @used_after_collection + 8 * @most_roots
-  @size_at_collection = heap_size
-  @should_grow = 2 * @traced > heap_size
-}
-
-fn World.is_collection_due(self, heap_size: Int) -> Bool {
-  batch = @objects.used_bytes(heap_size) - @used_after_collection
-  is_due_for_scattering = @is_scattered
-    and batch >= 16 * block
-    and batch >= 3 * @traced
-    and 4 * batch >= @empty_after_collection
-    and 32 * batch >= @size_at_collection
-
-  is_due_for_watches = not @objects.watched.is_empty()
-    and @batches * batch >= heap_size
-    and batch >= @reachable_bytes
-    and batch >= 2048
-
-  (is_due_for_scattering or is_due_for_watches) and batch >= 16 * @most_roots
-}
-
-// Says whether there's room, and if there isn't, notices whether that's for scattered survivors.
-fn World.finds_room(edit self, slot_size: Int, heap_size: Int) -> Bool {
-  if @objects.has_room(slot_size, heap_size) { return true }
-  last_used = @objects.occupants(heap_size).find_last_where(sizes => not sizes.is_empty()) else -1
-  unused = (last_used + 1) * block - @objects.used_bytes(heap_size)
-  if 2 * unused >= heap_size and unused >= 16 * block { @is_scattered = true }
-  false
-}
-
-// Decides whether an allocation collects and grows, and returns the size that the heap should have
-// afterward, or none if the object should be refused.
-fn World.make_room(edit self, object: Object, kept: [Ref?], heap_size: Int) -> Int? {
-  slot_size = object.slot_size()
-  limit = @max_blocks * block
-  is_due = @is_collection_due(heap_size)
-  if not is_due and @finds_room(slot_size, heap_size) { return heap_size }
-  if is_due or not (@should_grow and @objects.has_room(slot_size, limit)) {
-    allocated = @objects.used_bytes(heap_size) - @used_after_collection + 8 + object.field_size()
-    @follow_collection(kept, heap_size)
-    if not is_due and 4 * allocated < heap_size { @should_grow = true }
-    if @finds_room(slot_size, heap_size) { return heap_size }
-  }
-
-  if @batches == 0 and @queued_bytes > 0 {
-    @batches = 4
-  } else if @queued_bytes > @reachable_bytes
-      and @used_after_collection - @reachable_bytes > 2 * @last_batch {
-    @batches = min(2 * @batches, 64)
-  }
-
-  if not @objects.has_room(slot_size, limit) { return none }
-  @should_grow = false
-  var grown = min((heap_size * 3 / 2).round_up(block), limit)
-  while not @objects.has_room(slot_size, grown) { grown += block }
-  grown
 }
 
 fn World.allocate(edit self) {
@@ -132,7 +55,7 @@ fn World.allocate(edit self) {
   for index, target in given { object.references[index] = target }
 
   before = @heap.stats()
-  expected_size = @make_room(object, given, before.size)
+  expected_size = @pacing.make_room(edit @objects, object, given, before.size, @max_blocks * block)
   ref = @heap.allocate(object.layout, given, length) catch _ {
     expect expected_size is none
     expect not @objects.has_room(object.slot_size(), @max_blocks * block)
@@ -196,7 +119,7 @@ fn World.check_stats(self) {
   expect stats.empty_blocks == @objects.empty_blocks(stats.size)
   expect stats.bytes.live == live and stats.bytes.overhead == used - live
   expect stats.bytes.free + stats.bytes.unswept == stats.size - used
-  expect stats.should_grow == @should_grow and stats.collections == @collections
+  expect stats.should_grow == @pacing.should_grow and stats.collections == @pacing.collections
   expect stats.watched == @objects.watched.size and stats.waiting == @objects.waiting.size
 }
 
@@ -251,7 +174,7 @@ fn World.change_roots(edit self) {
   if index >= @roots.size {
     @roots.push(@heap.add_root(target))
     @objects.root_targets.push(target)
-    @most_roots = max(@most_roots, @roots.size)
+    @pacing.count_roots(@roots.size)
   } else if @rng.chance(0.5) {
     @heap.set_root(@roots[index], target)
     @objects.root_targets[index] = target
@@ -284,7 +207,7 @@ fn World.change_watches(edit self) {
 fn World.collect(edit self) {
   known = @objects.by_ref.keys()
   @heap.collect()
-  @follow_collection([], @heap.stats().size)
+  @pacing.collect(edit @objects, [], @heap.stats().size)
   for ref in known { expect @heap.has(ref) == @objects.by_ref.has(ref) }
   for ref, object in @objects.by_ref { @check_object(ref, object) }
 
