@@ -99,3 +99,16 @@ test "a scattered heap's early collection waits for 16 bytes for each root" {
   _ = heap.allocate(pair)
   expect heap.stats().collections == 3 and heap.stats().size == 26 * block_size
 }
+
+test "a heap stays scattered even if the request's own collection frees the survivors" {
+  var heap = Heap.new(Options { initial_blocks: 17 })
+  pair = heap.declare(pair_shape)
+  pairs = List.filled_by(17 * 256, _ => heap.allocate(pair))
+  roots = List.filled_by(17, block => heap.add_root(pairs[block * 256]))
+  heap.collect()
+  for root in take roots { heap.remove_root(root) }
+
+  _ = heap.allocate(heap.declare(string_shape), length: 20)
+  expect heap.stats().size == 17 * block_size and heap.stats().collections == 2
+  expect bytes_between_collections(edit heap) == 16 * block_size
+}
