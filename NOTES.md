@@ -27,6 +27,4 @@
 - Once the heap has grown, or refused a request, when its last collection had queued an object, it collects early whenever any object is watched. The batch is a share of the heap, but at least 2,048 bytes, and at least the live bytes that the last collection found reachable. The share starts at a quarter.
 - That share halves, for good and down to 1/64, each time that the heap grows or refuses again while dead objects are piling up. That's when two things exceed the live bytes that the last collection found reachable: those that it kept just for the objects that it queued, plus 8 for each, and its survivors with their overhead, less twice what had been allocated since the one before.
 - The heap grows by half, or by what the request needs if that's more, but not past its limit. It doesn't grow for a request that then wouldn't fit, and it never shrinks.
-- An object counts as live, and may be used, until a collection frees it. That includes a waiting object, and all that it reaches.
-- A large object needs its blocks in a row, so it can be refused while that many empty blocks are scattered.
-- These are a caller's mistakes, and panic: an index outside an object's references, more initial references than it has, a length for a layout without items, and `initial_blocks` above `max_blocks`.
+- An object counts as live until a collection frees it, even if it's unreachable.
