@@ -93,7 +93,7 @@ At first the heap collects only when an allocation finds no room. It starts to c
 - **A dead object holds its room for one more collection each time that it's handed back.** The heap levels off if that's up to about 60 times for each, or fewer for large objects, and beyond that it can grow without end. Allow for your reachable data once more for each of those times. A large structure that you keep only by watching it anew is marked again by each early collection.
 - **Every collection visits as many roots as you've ever had at once.** The heap grows to keep that cheap, to between 16 and 24 bytes for each. If `max_blocks` is too low for that, or your live objects nearly fill it, collecting takes most of the time.
 - **Neither `stats` nor `max_blocks` counts the side tables.** They add about 4% to the heap's size and grow only when it does, which includes 1/64 for the mark stack's overflow. Weak references add up to 1/64 more, and watched and waiting objects are in a hash table that only `watch` grows.
-- **If your program has claims of its own,** its first `stet prove` repeats the heap's proofs, which takes two or three minutes. It has nothing to prove about how it uses the heap.
+- **If your program has claims of its own,** its first `stet prove` repeats the heap's proofs, which takes about three minutes. It has nothing to prove about how it uses the heap.
 
 ## What's proved
 These hold for any shapes, any order of calls and any size of mark stack, including 0. They cover the calls that return or fail, and they can't show that you've followed the three rules above, though the heap stays sound if you haven't.
