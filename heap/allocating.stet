@@ -44,7 +44,7 @@ fn Heap.is_collection_due(self) -> Bool {
     @pacer.allocated_bytes(@space) >= growth.root_table_size(@roots.index_limit())
   }
 
-  @pacer.is_collection_due(@space, @roots.index_limit(), @watches.watched_count())
+  @pacer.is_collection_due(@space, @roots, @watches)
 }
 
 // Collects and then makes a blank object, growing the heap if there's still no room. An early

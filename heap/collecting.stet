@@ -74,7 +74,7 @@ fn Heap.collect_keeping(edit self, kept: [Ref?]) {
 
   // The headers count too, since the queued objects may have no fields.
   queued = held + (@watches.waiting_count() - waiting_before) * header_size
-  @pacer.note_collection(@space, @roots.index_limit(), Findings { used_before, reachable, queued })
+  @pacer.note_collection(@space, @roots, Findings { used_before, reachable, queued })
 }
 
 // Returns the size of the fields of the objects that it marked.

@@ -1,8 +1,10 @@
 // When the heap should collect or grow, and by how much. These rules keep its size in proportion to
 // what the program keeps, and the time that's spent collecting to what it allocates.
 
+import ./roots { Roots }
 import ./sizes { block_size }
 import ./space { Space }
+import ./watches { Watches }
 
 // Survivors may spread over this much room before it's worth collecting early to prevent that.
 const harmless_spread = 16 * block_size
@@ -36,7 +38,7 @@ pub data Findings {
 }
 
 // Decides when to collect and when to grow. The heap tells it of each event, and nothing else
-// changes it. Wherever it takes a `root_count`, that's the most roots that there have been at once.
+// changes it.
 pub type Pacer {
   // When the heap next finds no room, it should grow and not collect.
   pub readonly should_grow: Bool = false,
@@ -66,13 +68,13 @@ pub fn Pacer.allocated_bytes(self, space: Space) -> Int {
 }
 
 // Says whether an allocation should collect, even if there's room for it.
-pub fn Pacer.is_collection_due(self, space: Space, root_count: Size, watched_count: Size) -> Bool {
+pub fn Pacer.is_collection_due(self, space: Space, roots: Roots, watches: Watches) -> Bool {
   is_batch_full = (@is_scattered and @allocated_bytes(space) >= @scattered_batch)
     or (@watched_share is not none
-      and watched_count > 0
+      and watches.watched_count() > 0
       and @allocated_bytes(space) >= @watched_batch)
 
-  is_batch_full and pays_for_roots(@allocated_bytes(space), root_count)
+  is_batch_full and pays_for_roots(@allocated_bytes(space), roots.index_limit())
 }
 
 // A request for `size` bytes has found no room in the space.
@@ -84,9 +86,9 @@ pub fn Pacer.note_no_room(edit self, space: Space, size: Size) {
 }
 
 // A collection has just ended.
-pub fn Pacer.note_collection(edit self, space: Space, root_count: Size, found: Findings) {
+pub fn Pacer.note_collection(edit self, space: Space, roots: Roots, found: Findings) {
   survivors = space.used_bytes()
-  traced = survivors + root_table_size(root_count)
+  traced = survivors + root_table_size(roots.index_limit())
   @last_batch = found.used_before - @used_after_collection
   @used_after_collection = survivors
   @should_grow = is_crowded(traced, space.memory.size)
